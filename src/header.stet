@@ -1,0 +1,72 @@
+// The heap's header, and the free lists that start in it. Every number is 64 bits, little-endian.
+//
+//   bytes 0 to 7     the signature, HEAPSNP1
+//   bytes 8 to 15    the size of the heap, including the header
+//   bytes 16 to 255  the roots of 15 free lists
+//
+// List n has the free blocks of 32 << n bytes up to twice that, and the last list has all the
+// larger ones too. Each list is a ring of nodes: its root, and then its blocks in address order. A
+// node has two links, which hold the offsets of the next node and the previous one. A block's links
+// follow its head. No link is ever zero, so zeroed memory can't pass for an empty list.
+import ./blocks { Block, header_size, tag_size }
+
+pub const signature = "HEAPSNP1"
+pub const size_field = 8
+pub const list_count = 15
+pub const root_size = 16
+
+const first_root = 16
+
+pub type ListNumber = Int where 0 <= it < list_count
+
+pub table Side | offset: Size {
+  next         | 0
+  previous     | 8
+}
+
+pub fn Side.opposite(self) -> Side {
+  if self is :next { :previous } else { :next }
+}
+
+pub fn list_for(block: Block) -> ListNumber {
+  min(u64(block.size() / 64).bit_width(), list_count - 1)
+}
+
+pub fn root(list: ListNumber) -> Size { first_root + list * root_size }
+
+// Returns the offset at which a node, which is a root or a block, keeps one of its links.
+pub fn link_field(node: Size, side: Side) -> Size {
+  if node < header_size { node + side.offset } else { node + tag_size + side.offset }
+}
+
+// Makes two nodes neighbors on their list.
+pub fn join(edit heap: [u8], first: Size, second: Size) {
+  heap.store_le64(link_field(first, :next), u64(second))
+  heap.store_le64(link_field(second, :previous), u64(first))
+}
+
+// Writes the free lists from scratch, and then the header. It reads nothing from the heap.
+pub type Writer { last_nodes: [Size; list_count] }
+
+pub fn Writer.new() -> Writer {
+  var last_nodes = [Size(0); list_count]
+  for list in 0..list_count { last_nodes[list] = root(list) }
+  Writer { last_nodes }
+}
+
+// The blocks have to come in address order.
+pub fn Writer.add_free(edit self, edit heap: [u8], block: Block) {
+  require block.state is :free, block.end <= heap.size, @last_nodes[list_for(block)] < block.start
+
+  list = list_for(block)
+  join(edit heap, @last_nodes[list], block.start)
+  @last_nodes[list] = block.start
+}
+
+pub fn Writer.finish(self, edit heap: [u8]) {
+  require heap.size >= header_size
+
+  heap[..size_field].copy_from(signature)
+  heap.store_le64(size_field, u64(heap.size))
+  for list in 0..list_count { join(edit heap, @last_nodes[list], root(list)) }
+}
