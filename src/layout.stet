@@ -1,0 +1,58 @@
+// A layout says what each byte of a snapshot is. It only stores where each span ends, since the
+// next one starts there, so it has no way to skip a byte or to count one twice.
+import ./blocks { Block, State }
+
+pub type Kind = header | sound(State) | doubtful
+
+pub data Span { start: Size, end: Size, kind: Kind }
+
+pub fn Span.size(self) -> Int { @end - @start }
+
+pub fn Span.block(self) -> Block? {
+  if @kind is :sound(state) { Block { start: @start, end: @end, state } } else { none }
+}
+
+// Two lists take 9 bytes for each span, where a list of Spans would take 24.
+pub type Layout { ends: List<Size>, kinds: List<Kind> }
+  claim @ends.size == @kinds.size
+  claim every i in 0..@ends.size { @ends[i] > 0 }
+  claim every i in 0..@ends.size, j in 0..i { @ends[j] < @ends[i] }
+
+pub fn Layout.new() -> Layout { Layout { ends: [], kinds: [] } }
+
+pub fn Layout.span_count(self) -> Size { @ends.size }
+
+// Returns the number of bytes that have been classified.
+pub fn Layout.size(self) -> Size { @ends.last() else 0 }
+
+pub fn Layout.span(self, index: Size) -> Span {
+  require index < @span_count()
+
+  Span {
+    start: if index == 0 { 0 } else { @ends[index - 1] },
+    end: @ends[index],
+    kind: @kinds[index],
+  }
+}
+
+// Returns the index of the span that holds the byte at `offset`.
+pub fn Layout.find(self, offset: Size) -> Size {
+  require offset < @size()
+
+  @ends.partition_point(end => end <= offset)
+}
+
+// Classifies all the bytes up to `end` that haven't been yet, if there are any, as one span.
+pub fn Layout.extend_to(edit self, end: Size, kind: Kind) {
+  require end >= @size()
+
+  if end == @size() { return }
+  @ends.push(end)
+  @kinds.push(kind)
+}
+
+pub fn Layout.doubt(edit self, index: Size) {
+  require index < @span_count()
+
+  @kinds[index] = :doubtful
+}
