@@ -1,0 +1,48 @@
+import ./sketch { add_head, add_stale, cell, draw, heap_of, smash_foot, smash_head }
+
+fn trusted(heap: [u8]) -> Text { draw(survey(heap).layout) }
+
+test "an undamaged heap is all sound" {
+  drawing = each("", "u", "uf--ux-u")
+  expect trusted(heap_of(drawing)) == drawing
+}
+
+test "the two walks close in on a broken tag" {
+  var heap = heap_of("ufu-uf")
+  if each(true, false) { smash_head(edit heap, 2) } else { smash_foot(edit heap, 3) }
+  found = survey(heap)
+  expect draw(found.layout) == "uf??uf"
+  expect found.forward.end == cell(2) and found.backward.start == cell(4)
+}
+
+test "one walk is enough if the damage is at an end" {
+  var first = heap_of("uuf"), last = heap_of("uuf")
+  smash_head(edit first, 0)
+  smash_foot(edit last, 2)
+  expect trusted(first) == "?uf" and trusted(last) == "uu?"
+}
+
+test "a snapshot that's cut short keeps its whole blocks" {
+  heap = heap_of("ufu-")
+  expect trusted(heap[..cell(4) - each(1, 16, 63)]) == "uf??"
+  expect trusted(heap[..cell(2) + 1]) == "uf?"
+}
+
+test "stale tags inside a sound block are just its contents" {
+  var heap = heap_of("uu-----u")
+  add_stale(edit heap, 2, "ufuf")
+  expect trusted(heap) == "uu-----u"
+}
+
+test "a lone head disputes the blocks that it covers" {
+  // The second block was growing into the free one when the program stopped.
+  var heap = heap_of("uufuu")
+  add_head(edit heap, 1, "u-")
+  expect trusted(heap) == "u??uu"
+}
+
+test "where the two walks cross, neither is trusted" {
+  var heap = heap_of("uu--u--u")
+  add_stale(edit heap, 1, "f----")
+  expect trusted(heap) == "u??????u"
+}
