@@ -1,8 +1,11 @@
 // Finds the blocks that the tags vouch for.
 //
 // A chain is a run of adjacent blocks whose two tags agree. An undamaged heap is a single chain. In
-// a damaged one, we walk a chain from each end, and trust the blocks that only one chain lays claim
-// to.
+// a damaged one, we walk a chain from each end, search for long chains that touch neither end, and
+// trust the blocks that only one chain lays claim to.
+//
+// At most one block starts or ends at any offset, so no two chains share a block. That's what keeps
+// the work linear, however many chains there are and however they overlap.
 import ./blocks { grain, header_size }
 import ./layout { Layout }
 
@@ -10,15 +13,24 @@ import ./layout { Layout }
 // takes in that block, so that nothing else is trusted there.
 pub data Chain { start: Size, end: Size, length: Size, reach_start: Size, reach_end: Size }
 
+// The fewest blocks that a chain needs to be believed, unless it touches an end of the heap.
+pub type MinLength = Int where it >= 1
+pub const default_min_length = 3
+
 pub data Survey { layout: Layout, forward: Chain, backward: Chain }
 
-pub fn survey(heap: [u8]) -> Survey {
+pub fn survey(heap: [u8], min_length: MinLength) -> Survey {
   require heap.size >= header_size
 
+  last_boundary = heap.size / grain * grain
   forward = walk_forward(heap, header_size)
-  backward = walk_backward(heap, heap.size / grain * grain)
-  chains: List<Chain> = if backward == forward { [forward] } else { [forward, backward] }
-  Survey { layout: classify(heap, chains), forward, backward }
+  if forward.end == last_boundary {
+    return Survey { layout: classify(heap, [forward]), forward, backward: forward }
+  }
+
+  backward = walk_backward(heap, last_boundary)
+  chains = [forward] + search(heap, backward.start, min_length) + [backward]
+  Survey { layout: classify(heap, without_stale(chains)), forward, backward }
 }
 
 fn walk_forward(heap: [u8], start: Size) -> Chain {
@@ -45,6 +57,40 @@ fn chain_between(heap: [u8], start: Size, end: Size, length: Size) -> Chain {
   reach_start = blocks.by_foot(heap, start)?.start else start
   reach_end = blocks.by_head(heap, end)?.end else end
   Chain { start, end, length, reach_start, reach_end }
+}
+
+// Returns the long chains that start after the first block and before `limit`, in order. It looks
+// inside the forward walk's blocks too, since a chain that starts there may dispute them.
+fn search(heap: [u8], limit: Size, min_length: MinLength) -> List<Chain> {
+  var found = List<Chain>()
+  for at in header_size + grain..limit by grain {
+    if blocks.by_head(heap, at) is none or blocks.ending_at(heap, at) is not none { continue }
+    chain = walk_forward(heap, at)
+    if chain.length >= min_length { found.push(chain) }
+  }
+
+  found
+}
+
+// A chain that lies within the reach of a larger one is taken for stale tags in that one's blocks.
+fn Chain.hides(self, other: Chain) -> Bool {
+  @reach_start <= other.start
+    and other.end <= @reach_end
+    and other.end - other.start < @end - @start
+}
+
+// Drops each chain that its neighbor hides, looking forward and then backward. The chains have to
+// be in order of their starts, and those that are left are then in order of their ends too.
+fn without_stale(chains: [Chain]) -> List<Chain> { sweep(sweep(chains).reversed()).reversed() }
+
+fn sweep(chains: [Chain]) -> List<Chain> {
+  var kept = List<Chain>()
+  for chain in chains {
+    if kept.last() is some(neighbor) and neighbor.hides(chain) { continue }
+    kept.push(chain)
+  }
+
+  kept
 }
 
 // A block is sound if it's beyond the reach of every other chain, and everything else is doubtful.

@@ -1,6 +1,6 @@
 import ./sketch { add_head, add_stale, cell, draw, heap_of, smash_foot, smash_head }
 
-fn trusted(heap: [u8]) -> Text { draw(survey(heap).layout) }
+fn trusted(heap: [u8]) -> Text { draw(survey(heap, default_min_length).layout) }
 
 test "an undamaged heap is all sound" {
   drawing = each("", "u", "uf--ux-u")
@@ -10,7 +10,7 @@ test "an undamaged heap is all sound" {
 test "the two walks close in on a broken tag" {
   var heap = heap_of("ufu-uf")
   if each(true, false) { smash_head(edit heap, 2) } else { smash_foot(edit heap, 3) }
-  found = survey(heap)
+  found = survey(heap, default_min_length)
   expect draw(found.layout) == "uf??uf"
   expect found.forward.end == cell(2) and found.backward.start == cell(4)
 }
@@ -45,4 +45,47 @@ test "where the two walks cross, neither is trusted" {
   var heap = heap_of("uu--u--u")
   add_stale(edit heap, 1, "f----")
   expect trusted(heap) == "u??????u"
+}
+
+test "a chain of three regains its footing between two breaks" {
+  var heap = heap_of("uuufuuufuuu")
+  for number in [1, 5, 9] { smash_head(edit heap, number) }
+  expect trusted(heap) == "u?ufu?ufu?u"
+}
+
+test "a shorter chain is only believed on request" {
+  var heap = heap_of("uuufuu")
+  for number in [1, 4] { smash_foot(edit heap, number) }
+  expect trusted(heap) == "u????u"
+  expect draw(survey(heap, 2).layout) == "u?uf?u"
+}
+
+test "a stale chain in a broken block isn't trusted while one of the block's tags is left" {
+  // The stale chain is smaller than the real ones in the first heap, and larger in the second.
+  sides = each("uuuuu", "u")
+  var heap = heap_of("{sides}u-----{sides}")
+  add_stale(edit heap, sides.size + 1, "ufuf")
+  if each(true, false) {
+    smash_head(edit heap, sides.size)
+  } else {
+    smash_foot(edit heap, sides.size + 5)
+  }
+
+  expect trusted(heap) == "{sides}??????{sides}"
+}
+
+test "a stale chain's lone tag doesn't cast doubt on the rest of the heap" {
+  var heap = heap_of("uuuuu-----uuuuu")
+  add_stale(edit heap, 5, "uuu")
+  add_head(edit heap, 8, "f------")
+  smash_head(edit heap, 4)
+  expect trusted(heap) == "uuuu??????uuuuu"
+}
+
+test "a chain that starts inside a walk and outruns it disputes the blocks that they share" {
+  var heap = heap_of("uu---u----u")
+  add_stale(edit heap, 2, "uu--u")
+  expect trusted(heap) == "uu---u----u"
+  smash_head(edit heap, 5)
+  expect trusted(heap) == "u?????????u"
 }
