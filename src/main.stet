@@ -4,11 +4,21 @@ import io
 import random
 import settings
 import system
+import ./chains
+import ./examiner
+import ./report
 import ./sample
 
 // Examines damaged heap snapshots, and salvages the blocks that can still be trusted.
 type Command =
-  | sample(out: cli.File, SampleOptions)  // make a sample snapshot
+  | examine(snapshot: cli.File, ExamineOptions)  // report what's sound and what's damaged
+  | sample(out: cli.File, SampleOptions)         // make a sample snapshot
+
+data ExamineOptions {
+  map: Bool,  // list every block and span
+  // how many agreeing blocks it takes to regain footing
+  min_chain: chains.MinLength = chains.default_min_length,
+}
 
 data SampleOptions {
   size: Text = "64K",  // the size of the heap, such as 4096, 64K or 1G
@@ -16,10 +26,25 @@ data SampleOptions {
 }
 
 Command is cli.Cli
+ExamineOptions is cli.Cli { min_chain as "--min-chain N" }
 SampleOptions is cli.Cli { size as "--size BYTES" }
 
 // The ways that a run can fail. Each one holds the message for the user.
 type Failure = bad_input(Text) | write_failed(Text)
+
+// Returns the exit code, which is 1 if there are findings.
+fn examine_snapshot(snapshot: Path, options: ExamineOptions) -> u8 {
+  heap = io.read(snapshot) catch e { fail Failure.bad_input("{e}") }
+  examination = examiner.examine(heap, options.min_chain) catch e {
+    fail Failure.bad_input("this isn't a heap snapshot: {e.reason}")
+  }
+
+  io.with_stdout(add => report.write(examination, options.map, add)) catch e {
+    fail Failure.write_failed("the report is incomplete: {e}")
+  }
+
+  if examination.findings.is_empty() { 0 } else { 1 }
+}
 
 fn make_sample(out: Path, options: SampleOptions) -> u8 {
   size = parse_heap_size(options.size)
@@ -37,6 +62,7 @@ fn parse_heap_size(text: Str) -> sample.HeapSize? {
 
 fn run(command: Command) -> u8 {
   match command {
+    :examine(snapshot, options) => examine_snapshot(snapshot.path(), options)
     :sample(out, options) => make_sample(out.path(), options)
   }
 }

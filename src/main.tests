@@ -1,5 +1,6 @@
 // These tests run the real main on a simulated machine.
-import server/scenarios { CommandResult, read_file_bytes, run_command }
+import server/scenarios { CommandResult, read_file_bytes, run_command, write_file }
+import ./sketch { heap_of, smash_head }
 
 fn with_tool(scene: fn()) { scenarios.run(main, autostart: false, scene) }
 
@@ -32,5 +33,79 @@ test "sample refuses a size that no heap can have" with scenarios {
 test "a file that can't be written gives 3" with scenarios {
   with_tool(() => {
     expect run_command("sample nowhere/a --size 1K").exit_code == 3
+  })
+}
+
+test "the whole report on an undamaged heap" with scenarios {
+  with_tool(() => {
+    write_file("a", heap_of("uf-ux"))
+    stdout = """
+      forward walk: 4 blocks, all the way
+      backward walk: 4 blocks, all the way
+
+                     spans           bytes
+      header             1             256
+      used               2             128
+      free               1             128
+      fenced             1              64
+      doubtful           0               0
+      total              5             576
+
+      no findings
+
+      """
+    expect run_command("examine a") == CommandResult { stdout }
+  })
+}
+
+test "the whole report on a damaged heap, with its map" with scenarios {
+  with_tool(() => {
+    var heap = heap_of("fu-u")
+    smash_head(edit heap, 1)
+    write_file("a", heap)
+    stdout = """
+      forward walk: 1 block, then stopped at 0x00000140
+      backward walk: 1 block, then stopped at 0x000001c0
+
+                     spans           bytes
+      header             1             256
+      used               1              64
+      free               1              64
+      fenced             0               0
+      doubtful           1             128
+      total              4             512
+
+      0x00000000..0x00000100  header
+      0x00000100..0x00000140  free
+      0x00000140..0x000001c0  doubtful
+      0x000001c0..0x00000200  used
+
+      0x00000140..0x000001c0  no chain of agreeing tags covers these bytes
+          likely culprit: a stray write
+
+      1 finding
+
+      """
+    expect run_command("examine a --map") == CommandResult { exit_code: 1, stdout }
+  })
+}
+
+test "--min-chain sets how long a chain has to be" with scenarios {
+  with_tool(() => {
+    var heap = heap_of("uuu")
+    for number in [0, 2] { smash_head(edit heap, number) }
+    write_file("a", heap)
+    expect run_command("examine a").stdout.ends_with("\n1 finding\n")
+    expect run_command("examine a --min-chain 1").stdout.ends_with("\n2 findings\n")
+    expect run_command("examine a --min-chain 0").exit_code == 2
+  })
+}
+
+test "examine gives 2 for a file that's missing or isn't a heap" with scenarios {
+  with_tool(() => {
+    expect run_command("examine a") == refusal(2, "\"a\": no such file or folder")
+    write_file("a", "hello")
+    expect run_command("examine a")
+      == refusal(2, "this isn't a heap snapshot: it's shorter than a heap's header")
   })
 }

@@ -1,0 +1,62 @@
+// Puts all the evidence about a snapshot together.
+import ./blocks { header_size, max_heap_size }
+import ./chains { Chain, MinLength }
+import ./findings { Finding }
+import ./header
+import ./layout { Layout }
+
+// The findings are in address order. Each doubtful span has one, and the rest are about the header.
+pub data Examination { layout: Layout, forward: Chain, backward: Chain, findings: List<Finding> }
+
+pub table NotAHeap | reason: Str {
+  too_short        | "it's shorter than a heap's header"
+  too_long         | "it's longer than any heap"
+  unrecognized     | "it has neither the signature nor a sound block"
+}
+
+pub fn examine(heap: [u8], min_length: MinLength = chains.default_min_length) -> Examination {
+  if heap.size < header_size { fail NotAHeap.too_short }
+  if heap.size > max_heap_size { fail NotAHeap.too_long }
+
+  chains.Survey { layout, forward, backward } = chains.survey(heap, min_length)
+  if not heap.starts_with(header.signature) and not has_sound_block(layout) {
+    fail NotAHeap.unrecognized
+  }
+
+  Examination { findings: check_header(heap) + explain_gaps(layout), layout, forward, backward }
+}
+
+fn has_sound_block(layout: Layout) -> Bool {
+  for index in 0..layout.span_count() {
+    if layout.span(index).kind is :sound(_) { return true }
+  }
+
+  false
+}
+
+fn check_header(heap: [u8]) -> List<Finding> {
+  var found = List<Finding>()
+  if not heap.starts_with(header.signature) {
+    found.push(Finding { start: 0, end: header.signature.size, problem: :bad_signature })
+  }
+
+  declared = heap.load_le64(header.size_field)
+  if declared != u64(heap.size) {
+    start = header.size_field
+    found.push(Finding { start, end: start + 8, problem: :wrong_size(declared) })
+  }
+
+  found
+}
+
+fn explain_gaps(layout: Layout) -> List<Finding> {
+  var found = List<Finding>()
+  for index in 0..layout.span_count() {
+    span = layout.span(index)
+    if span.kind is :doubtful {
+      found.push(Finding { start: span.start, end: span.end, problem: :broken_tags })
+    }
+  }
+
+  found
+}

@@ -1,0 +1,30 @@
+import ./sketch { cell, draw, heap_of, smash_head }
+
+test "an undamaged heap has no findings" {
+  expect examine(heap_of(each("", "ufx-u"))).findings == []
+}
+
+test "each doubtful span has a finding" {
+  var heap = heap_of("uuuuuu-u")
+  for number in [1, 5] { smash_head(edit heap, number) }
+  expect examine(heap).findings.map(finding => (finding.start, finding.end))
+    == [(cell(1), cell(2)), (cell(5), cell(7))]
+}
+
+test "the blocks are salvaged even if the signature and the size are gone" {
+  var heap = heap_of("ufu")
+  heap[..16].fill(0)
+  result = examine(heap)
+  expect draw(result.layout) == "ufu"
+  expect result.findings.map(finding => finding.problem) == [:bad_signature, :wrong_size(0)]
+}
+
+test "a cut between two blocks is noticed" {
+  expect examine(heap_of("uuu")[..cell(2)]).findings
+    == [Finding { start: 8, end: 16, problem: :wrong_size(448) }]
+}
+
+test "a file that was never a heap is refused" {
+  expect examine(heap_of("u")[..255]) fails :too_short
+  expect examine("some text\n".repeat(100)) fails :unrecognized
+}

@@ -1,0 +1,77 @@
+// Words an examination for the user.
+import ./blocks { header_size }
+import ./chains { Chain }
+import ./examiner { Examination }
+import ./findings { Finding, address }
+import ./layout { Kind, Layout }
+
+const kinds: List<Kind> = [:header, :sound(:used), :sound(:free), :sound(:fenced), :doubtful]
+
+// Returns the kind's position in `kinds`.
+table row_of(kind: Kind) -> Size {
+  :header         => 0
+  :sound(:used)   => 1
+  :sound(:free)   => 2
+  :sound(:fenced) => 3
+  :doubtful       => 4
+}
+
+fn name_of(kind: Kind) -> Str {
+  match kind {
+    :header => "header"
+    :sound(state) => state.name
+    :doubtful => "doubtful"
+  }
+}
+
+// Passes the report to `add` in pieces, since the map of a large heap has millions of lines.
+pub fn write<E>(examination: Examination, has_map: Bool, add: fn([u8]) fails E) {
+  Examination { layout, forward, backward, findings: found } = examination
+  add(walk_line("forward", forward, forward.end, layout.size()))
+  add(walk_line("backward", backward, backward.start, header_size))
+  add("\n{totals(layout)}\n")
+  if has_map {
+    for index in 0..layout.span_count() {
+      span = layout.span(index)
+      add("{range(span.start, span.end)}  {name_of(span.kind)}\n")
+    }
+
+    add("\n")
+  }
+
+  for finding in found { add(finding_lines(finding)) }
+  add(if found.is_empty() { "no findings\n" } else { "\n{found.size.with_noun("finding")}\n" })
+}
+
+fn range(start: Size, end: Size) -> Text { "{address(start)}..{address(end)}" }
+
+fn walk_line(direction: Str, walk: Chain, stop: Size, goal: Size) -> Text {
+  outcome: Text = if stop == goal { "all the way" } else { "then stopped at {address(stop)}" }
+  "{direction} walk: {walk.length.with_noun("block")}, {outcome}\n"
+}
+
+fn totals(layout: Layout) -> Text {
+  var spans = [0; 5], bytes = [0; 5]
+  for index in 0..layout.span_count() {
+    span = layout.span(index)
+    spans[row_of(span.kind)] += 1
+    bytes[row_of(span.kind)] += span.size()
+  }
+
+  var text = row("", "spans", "bytes")
+  for i, kind in kinds {
+    text.add(row(name_of(kind), spans[i].with_commas(), bytes[i].with_commas()))
+  }
+
+  text + row("total", spans.sum().with_commas(), bytes.sum().with_commas())
+}
+
+fn row(name: Str, spans: Str, bytes: Str) -> Text {
+  "{name.pad_end(8)} {spans.pad_start(11)} {bytes.pad_start(15)}\n"
+}
+
+fn finding_lines(finding: Finding) -> Text {
+  explanation = finding.problem.explain()
+  "{range(finding.start, finding.end)}  {explanation.evidence}\n"
+    + "    likely culprit: {explanation.culprit}\n"
+}
