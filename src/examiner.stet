@@ -4,6 +4,7 @@ import ./chains { Chain, MinLength }
 import ./findings { Finding }
 import ./header
 import ./layout { Layout }
+import ./lists
 
 // The findings are in address order. Each doubtful span has one, and the rest are about the header.
 pub data Examination { layout: Layout, forward: Chain, backward: Chain, findings: List<Finding> }
@@ -18,12 +19,20 @@ pub fn examine(heap: [u8], min_length: MinLength = chains.default_min_length) ->
   if heap.size < header_size { fail NotAHeap.too_short }
   if heap.size > max_heap_size { fail NotAHeap.too_long }
 
-  chains.Survey { layout, forward, backward } = chains.survey(heap, min_length)
+  survey = chains.survey(heap, min_length)
+  var layout = take survey.layout
   if not heap.starts_with(header.signature) and not has_sound_block(layout) {
     fail NotAHeap.unrecognized
   }
 
-  Examination { findings: check_header(heap) + explain_gaps(layout), layout, forward, backward }
+  var found = check_header(heap) + explain_gaps(layout)
+  for finding in lists.check(heap, layout) {
+    if finding.start >= header_size { layout.doubt(layout.find(finding.start)) }
+    found.push(finding)
+  }
+
+  found.sort_by_int(finding => finding.start)
+  Examination { layout, forward: survey.forward, backward: survey.backward, findings: found }
 }
 
 fn has_sound_block(layout: Layout) -> Bool {

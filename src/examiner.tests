@@ -11,6 +11,15 @@ test "each doubtful span has a finding" {
     == [(cell(1), cell(2)), (cell(5), cell(7))]
 }
 
+test "a block that the lists dispute is doubtful, and the findings are in address order" {
+  var heap = heap_of("fffuuu")
+  header.join(edit heap, cell(0), cell(2))
+  smash_head(edit heap, 4)
+  result = examine(heap)
+  expect draw(result.layout) == "f?fu?u"
+  expect result.findings.map(finding => finding.start) == [cell(1), cell(4)]
+}
+
 test "the blocks are salvaged even if the signature and the size are gone" {
   var heap = heap_of("ufu")
   heap[..16].fill(0)

@@ -1,4 +1,5 @@
 // What can be wrong with a heap, and how each problem is explained to the user.
+import ./header { Side }
 
 pub data Finding { start: Size, end: Size, problem: Problem }
 
@@ -6,8 +7,14 @@ pub type Problem =
   // In the header.
   | bad_signature
   | wrong_size(declared: u64)
+  | bad_roots(count: Size)
   // In the tags.
   | broken_tags
+  // Between the tags and the free lists.
+  | bad_link(side: Side, target: u64)
+  | unlisted
+  | still_listed
+  | unconfirmed
 
 pub data Explanation { evidence: Text, culprit: Text }
 
@@ -20,7 +27,25 @@ pub fn Problem.explain(self) -> Explanation {
       "the header gives the heap's size as {declared} bytes, which isn't the snapshot's",
       "a snapshot that was cut short or added to, or else a stray write",
     )
+    :bad_roots(count) =>
+      ("the header has a wrong link for {count.with_noun("free list")}", "a stray write")
     :broken_tags => ("no chain of agreeing tags covers these bytes", "a stray write")
+    :bad_link(side, target) => (
+      "this free block's {side.name} link is 0x{target.hex(8)}, which isn't its neighbor on the list",
+      "a write to this block after it was freed",
+    )
+    :unlisted => (
+      "the tags say that this block is free, but its list passes over it",
+      "an allocation or a free that stopped halfway",
+    )
+    :still_listed => (
+      "the tags say that this block is in use, but a free list leads to it",
+      "an allocation that left the block on its list",
+    )
+    :unconfirmed => (
+      "the tags say that this block is free, but neither neighbor on its list confirms it",
+      "damage to those neighbors, or else stale tags",
+    )
   }
 
   Explanation { evidence, culprit }

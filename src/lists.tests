@@ -1,0 +1,103 @@
+import ./chains
+import ./sketch { add_stale, cell, heap_of, smash_head }
+
+fn problems(heap: [u8]) -> List<(Size, Problem)> {
+  check(heap, chains.survey(heap, 3).layout).map(finding => (finding.start, finding.problem))
+}
+
+fn set_link(edit heap: [u8], node: Size, side: Side, target: u64) {
+  heap.store_le64(link_field(node, side), target)
+}
+
+const root = header.root(1)  // This list has the blocks of one cell.
+
+test "lists that match the tags have no problems" {
+  expect problems(heap_of(each("", "u", "ff-uf---xf-f"))) == []
+}
+
+test "a bad link is blamed on the block that holds it, and not on its neighbors" {
+  side = each(Side.all)
+  target: u64 = each(
+    0,
+    0x4141_4141_4141_4141,
+    u64(cell(4)),         // itself, which makes a loop
+    u64(cell(4) + 16),    // the middle of a block
+    u64(cell(5) + 8),     // not a boundary
+    u64(cell(7)),         // a free block of another list
+    u64(cell(3)),         // a fenced block
+    u64(cell(40)),        // beyond the heap
+    u64(header.root(2)),  // another list's root
+  )
+  var heap = heap_of("fffxfuuf-fff")
+  set_link(edit heap, cell(4), side, target)
+  expect problems(heap) == [(cell(4), :bad_link(side, target))]
+}
+
+test "a link that leads back along its list is bad" {
+  var heap = heap_of("ffff")
+  set_link(edit heap, cell(2), :next, u64(cell(0)))
+  expect problems(heap) == [(cell(2), :bad_link(:next, u64(cell(0))))]
+}
+
+test "a lone link that leaps far ahead doesn't dispute the blocks between" {
+  var heap = heap_of("fffff")
+  set_link(edit heap, cell(0), :next, u64(cell(4)))
+  expect problems(heap) == [(cell(0), :bad_link(:next, u64(cell(4))))]
+}
+
+test "blocks that the list passes over are unlisted, even if they link to each other" {
+  var heap = heap_of("ffff")
+  header.join(edit heap, cell(0), cell(3))
+  expect problems(heap) == [(cell(1), :unlisted), (cell(2), :unlisted)]
+  header.join(edit heap, root, root)
+  expect problems(heap) == List.filled_by(4, number => (cell(number), Problem.unlisted))
+}
+
+test "a removal that stopped halfway puts both blocks in doubt" {
+  var heap = heap_of("fff")
+  set_link(edit heap, cell(0), :next, u64(cell(2)))
+  expect problems(heap) == [(cell(0), :bad_link(:next, u64(cell(2)))), (cell(1), :unlisted)]
+}
+
+test "a used block that's still listed is blamed, even once its links are written over" {
+  var heap = heap_of("fff")
+  add_stale(edit heap, 1, "u")
+  if each(true, false) { heap[cell(1) + 8..cell(1) + 24].fill('A') }
+  expect problems(heap) == [(cell(1), :still_listed)]
+}
+
+test "a lone link to a used block puts both in doubt" {
+  var heap = heap_of("fuf")
+  set_link(edit heap, cell(0), :next, u64(cell(1)))
+  expect problems(heap) == [(cell(0), :bad_link(:next, u64(cell(1)))), (cell(1), :still_listed)]
+}
+
+test "a used block of another size is only in doubt if it links back" {
+  var heap = heap_of("fu-f")
+  set_link(edit heap, cell(0), :next, u64(cell(1)))
+  expect problems(heap) == [(cell(0), :bad_link(:next, u64(cell(1))))]
+  set_link(edit heap, cell(1), :previous, u64(cell(0)))
+  expect problems(heap) == [(cell(1), :still_listed)]
+}
+
+test "a link into a doubtful span, or past a cut, is nobody's fault" {
+  var heap = heap_of("fffuff")
+  heap[cell(1)..cell(2)].fill(0)
+  expect problems(heap) == []
+  expect problems(heap_of("ffuff")[..cell(3)]) == []
+}
+
+test "a free block needs one neighbor to link back, though that one's tags may be broken" {
+  var heap = heap_of("fuufuuf")
+  for number in [0, 6] { smash_head(edit heap, number) }
+  expect problems(heap) == []
+  for number in [0, 6] { heap[cell(number)..cell(number + 1)].fill(0) }
+  expect problems(heap) == [(cell(3), :unconfirmed)]
+}
+
+test "all the bad roots make one finding" {
+  var heap = heap_of("fuf")
+  heap[32..80].fill(0)
+  expect check(heap, chains.survey(heap, 3).layout)
+    == [Finding { start: 32, end: 80, problem: :bad_roots(3) }]
+}
