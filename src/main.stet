@@ -6,37 +6,47 @@ import settings
 import system
 import ./chains
 import ./examiner
+import ./repair { repair }
 import ./report
 import ./sample
 
 // Examines damaged heap snapshots, and salvages the blocks that can still be trusted.
 type Command =
   | examine(snapshot: cli.File, ExamineOptions)  // report what's sound and what's damaged
-  | sample(out: cli.File, SampleOptions)         // make a sample snapshot
+  | sample(SampleOptions)                        // make a sample snapshot
 
 data ExamineOptions {
-  map: Bool,  // list every block and span
+  repair: cli.File?,  // write a repaired copy to this file
+  map: Bool,          // list every block and span
   // how many agreeing blocks it takes to regain footing
   min_chain: chains.MinLength = chains.default_min_length,
 }
 
 data SampleOptions {
+  out: cli.File,       // where to write it
   size: Text = "64K",  // the size of the heap, such as 4096, 64K or 1G
   seed: Int = 1,       // the same seed makes the same sample
 }
 
 Command is cli.Cli
-ExamineOptions is cli.Cli { min_chain as "--min-chain N" }
-SampleOptions is cli.Cli { size as "--size BYTES" }
+ExamineOptions is cli.Cli { repair as "-r --repair FILE", min_chain as "--min-chain N" }
+SampleOptions is cli.Cli { out as "-o --out FILE", size as "--size BYTES" }
 
 // The ways that a run can fail. Each one holds the message for the user.
 type Failure = bad_input(Text) | write_failed(Text)
 
 // Returns the exit code, which is 1 if there are findings.
 fn examine_snapshot(snapshot: Path, options: ExamineOptions) -> u8 {
-  heap = io.read(snapshot) catch e { fail Failure.bad_input("{e}") }
+  copy_path = options.repair?.path()
+  var heap = read_snapshot(snapshot, copy_path) catch io.Error(e) { fail Failure.bad_input("{e}") }
   examination = examiner.examine(heap, options.min_chain) catch e {
     fail Failure.bad_input("this isn't a heap snapshot: {e.reason}")
+  }
+
+  // The copy comes first, so that it's still made if the report is piped to `head`.
+  if copy_path is some(path) {
+    repair(edit heap, examination.layout)
+    save(path, heap)
   }
 
   io.with_stdout(add => report.write(examination, options.map, add)) catch e {
@@ -46,12 +56,24 @@ fn examine_snapshot(snapshot: Path, options: ExamineOptions) -> u8 {
   if examination.findings.is_empty() { 0 } else { 1 }
 }
 
-fn make_sample(out: Path, options: SampleOptions) -> u8 {
+fn read_snapshot(snapshot: Path, copy_path: Path?) -> List<u8> {
+  if copy_path is some(path) and io.is_same_file(snapshot, path) {
+    fail Failure.bad_input("the repaired copy can't replace the snapshot")
+  }
+
+  io.read(snapshot)
+}
+
+fn save(path: Path, heap: [u8]) {
+  io.save(path, heap) catch e { fail Failure.write_failed("{e}") }
+}
+
+fn make_sample(options: SampleOptions) -> u8 {
   size = parse_heap_size(options.size)
     else fail Failure.bad_input("--size has to be a multiple of 16, from 288 to 1T")
   var rng = random.new(options.seed)
   made = sample.make(size, edit rng)
-  io.save(out, made.heap) catch e { fail Failure.write_failed("{e}") }
+  save(options.out.path(), made.heap)
   Console.print("made {made.blocks.size.with_noun("block")} in {size.with_noun("byte")}")
   0
 }
@@ -63,7 +85,7 @@ fn parse_heap_size(text: Str) -> sample.HeapSize? {
 fn run(command: Command) -> u8 {
   match command {
     :examine(snapshot, options) => examine_snapshot(snapshot.path(), options)
-    :sample(out, options) => make_sample(out.path(), options)
+    :sample(options) => make_sample(options)
   }
 }
 

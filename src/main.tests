@@ -1,5 +1,7 @@
 // These tests run the real main on a simulated machine.
-import server/scenarios { CommandResult, read_file_bytes, run_command, write_file }
+import server/scenarios {
+  CommandResult, check_all_or_nothing, read_file_bytes, run_command, write_file,
+}
 import ./sketch { heap_of, smash_head }
 
 fn with_tool(scene: fn()) { scenarios.run(main, autostart: false, scene) }
@@ -12,9 +14,9 @@ fn refusal(exit_code: u8, message: Str) -> CommandResult {
 
 test "sample writes a heap of the size that's asked for" with scenarios {
   with_tool(() => {
-    expect run_command("sample a --size 288")
+    expect run_command("sample -o a --size 288")
       == CommandResult { stdout: "made 1 block in 288 bytes\n" }
-    expect run_command("sample b --size 2K").exit_code == 0
+    expect run_command("sample -o b --size 2K").exit_code == 0
     expect contents("a").size == 288 and contents("b").size == 2048
   })
 }
@@ -22,7 +24,7 @@ test "sample writes a heap of the size that's asked for" with scenarios {
 test "sample refuses a size that no heap can have" with scenarios {
   with_tool(() => {
     for size in ["272", "1000", "2T", "big"] {
-      expect run_command("sample a --size {size}")
+      expect run_command("sample -o a --size {size}")
         == refusal(2, "--size has to be a multiple of 16, from 288 to 1T")
     }
 
@@ -32,7 +34,7 @@ test "sample refuses a size that no heap can have" with scenarios {
 
 test "a file that can't be written gives 3" with scenarios {
   with_tool(() => {
-    expect run_command("sample nowhere/a --size 1K").exit_code == 3
+    expect run_command("sample -o nowhere/a --size 1K").exit_code == 3
   })
 }
 
@@ -107,5 +109,35 @@ test "examine gives 2 for a file that's missing or isn't a heap" with scenarios 
     write_file("a", "hello")
     expect run_command("examine a")
       == refusal(2, "this isn't a heap snapshot: it's shorter than a heap's header")
+  })
+}
+
+test "--repair writes a copy that examines clean, and leaves the snapshot alone" with scenarios {
+  with_tool(() => {
+    var heap = heap_of("fu-u")
+    smash_head(edit heap, 1)
+    write_file("a", heap)
+    expect run_command("examine a --repair b") == run_command("examine a")
+    expect contents("a") == heap and contents("b") == heap_of("fx-u")
+    expect run_command("examine b --repair c").exit_code == 0
+    expect contents("c") == contents("b")
+  })
+}
+
+test "--repair won't replace the snapshot" with scenarios {
+  with_tool(() => {
+    var heap = heap_of("uu")
+    smash_head(edit heap, 1)
+    write_file("a", heap)
+    expect run_command("examine a --repair ./a")
+      == refusal(2, "the repaired copy can't replace the snapshot")
+    expect contents("a") == heap
+  })
+}
+
+test "whatever fails, the copy is whole or isn't there" with scenarios {
+  with_tool(() => {
+    write_file("a", heap_of("fu-u"))
+    check_all_or_nothing("examine a --repair b")
   })
 }

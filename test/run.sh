@@ -18,7 +18,7 @@ expect_text() {
   grep -qF -- "$2" "$1" || { echo "expected '$2' in $1, but got: $(cat "$1")"; exit 1; }
 }
 
-expect_exit 0 "$PROGRAM" sample good.heap
+expect_exit 0 "$PROGRAM" sample -o good.heap
 expect_text out '65,536 bytes'
 
 expect_exit 0 "$PROGRAM" --help
