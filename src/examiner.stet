@@ -12,7 +12,6 @@ pub data Examination { layout: Layout, forward: Chain, backward: Chain, findings
 pub table NotAHeap | reason: Str {
   too_short        | "it's shorter than a heap's header"
   too_long         | "it's longer than any heap"
-  unrecognized     | "it has neither the signature nor a sound block"
 }
 
 pub fn examine(heap: [u8], min_length: MinLength = chains.default_min_length) -> Examination {
@@ -21,10 +20,6 @@ pub fn examine(heap: [u8], min_length: MinLength = chains.default_min_length) ->
 
   survey = chains.survey(heap, min_length)
   var layout = take survey.layout
-  if not heap.starts_with(header.signature) and not has_sound_block(layout) {
-    fail NotAHeap.unrecognized
-  }
-
   var found = check_header(heap) + explain_gaps(layout)
   for finding in lists.check(heap, layout) {
     if finding.start >= header_size { layout.doubt(layout.find(finding.start)) }
@@ -33,14 +28,6 @@ pub fn examine(heap: [u8], min_length: MinLength = chains.default_min_length) ->
 
   found.sort_by_int(finding => finding.start)
   Examination { layout, forward: survey.forward, backward: survey.backward, findings: found }
-}
-
-fn has_sound_block(layout: Layout) -> Bool {
-  for index in 0..layout.span_count() {
-    if layout.span(index).kind is :sound(_) { return true }
-  }
-
-  false
 }
 
 fn check_header(heap: [u8]) -> List<Finding> {

@@ -33,7 +33,12 @@ test "a cut between two blocks is noticed" {
     == [Finding { start: 8, end: 16, problem: :wrong_size(448) }]
 }
 
-test "a file that was never a heap is refused" {
+test "a file that's shorter than a header is refused" {
   expect examine(heap_of("u")[..255]) fails :too_short
-  expect examine("some text\n".repeat(100)) fails :unrecognized
+}
+
+// Losing the first page can leave a real heap looking like this.
+test "a file with no signature and no sound block is still examined" {
+  result = examine(List.filled(cell(3), u8(0)))
+  expect draw(result.layout) == "???" and result.findings[0].problem == :bad_signature
 }

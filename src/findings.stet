@@ -22,7 +22,8 @@ pub fn address(offset: Int) -> Text { "0x{offset.hex(8)}" }
 
 pub fn Problem.explain(self) -> Explanation {
   (evidence, culprit): (Text, Text) = match self {
-    :bad_signature => ("the header's signature is wrong", "a stray write")
+    :bad_signature =>
+      ("the header's signature is wrong", "a stray write, unless this isn't a heap at all")
     :wrong_size(declared) => (
       "the header gives the heap's size as {declared} bytes, which isn't the snapshot's",
       "a snapshot that was cut short or added to, or else a stray write",

@@ -5,7 +5,9 @@ import random
 import settings
 import system
 import ./chains
+import ./damage { Damage }
 import ./examiner
+import ./findings { address }
 import ./repair { repair }
 import ./report
 import ./sample
@@ -23,14 +25,21 @@ data ExamineOptions {
 }
 
 data SampleOptions {
-  out: cli.File,       // where to write it
-  size: Text = "64K",  // the size of the heap, such as 4096, 64K or 1G
-  seed: Int = 1,       // the same seed makes the same sample
+  out: cli.File,         // where to write it
+  size: Text = "64K",    // the size of the heap, such as 4096, 64K or 1G
+  seed: Int = 1,         // the same seed makes the same sample
+  damage: List<Damage>,  // do this to the heap
+  times: Times = 1,      // do each kind of damage this many times
 }
+
+type Times = Int where it >= 1
 
 Command is cli.Cli
 ExamineOptions is cli.Cli { repair as "-r --repair FILE", min_chain as "--min-chain N" }
-SampleOptions is cli.Cli { out as "-o --out FILE", size as "--size BYTES" }
+
+SampleOptions is cli.Cli {
+  out as "-o --out FILE", size as "--size BYTES", damage as "-d --damage"
+}
 
 // The ways that a run can fail. Each one holds the message for the user.
 type Failure = bad_input(Text) | write_failed(Text)
@@ -71,12 +80,21 @@ fn save(path: Path, heap: [u8]) {
 fn make_sample(options: SampleOptions) -> u8 {
   size = parse_heap_size(options.size)
     else fail Failure.bad_input("--size has to be a multiple of 16, from 288 to 1T")
-  var rng = random.new(options.seed)
-  made = sample.make(size, edit rng)
+  var rng = random.new(options.seed), made = sample.make(size, edit rng)
+  injuries = damage.inflict(edit made, options.damage, options.times, edit rng) catch e {
+    fail Failure.bad_input("{option_word(e.damage)} needs a {e.state} block: try a larger --size")
+  }
+
   save(options.out.path(), made.heap)
   Console.print("made {made.blocks.size.with_noun("block")} in {size.with_noun("byte")}")
+  for injury in injuries {
+    Console.print("{option_word(injury.damage)} at {address(injury.at)}")
+  }
+
   0
 }
+
+fn option_word(kind: Damage) -> Text { kind.name.replace("_", "-") }
 
 fn parse_heap_size(text: Str) -> sample.HeapSize? {
   sample.HeapSize.of(try settings.SizeBase.binary.parse_size(text))

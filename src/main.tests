@@ -32,6 +32,22 @@ test "sample refuses a size that no heap can have" with scenarios {
   })
 }
 
+test "sample says what damage it did, and refuses what it can't do" with scenarios {
+  with_tool(() => {
+    expect run_command("sample -o a --size 288 -d bit-flip -d overrun --times 2").stdout.lines()
+      == [
+        "made 1 block in 288 bytes",
+        "bit-flip at 0x00000100",
+        "bit-flip at 0x00000100",
+        "overrun at 0x00000100",
+        "overrun at 0x00000100",
+      ]
+    expect run_command("examine a").exit_code == 1
+    expect run_command("sample -o a --size 288 -d still-listed")
+      == refusal(2, "still-listed needs a free block: try a larger --size")
+  })
+}
+
 test "a file that can't be written gives 3" with scenarios {
   with_tool(() => {
     expect run_command("sample -o nowhere/a --size 1K").exit_code == 3
