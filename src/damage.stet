@@ -1,10 +1,9 @@
 // Damages a sample in the ways that real programs do, and keeps a record to compare a report with.
 import random { Rng }
 import ./blocks { Block, State, header_size, tag_size }
+import ./culprits { page_size }
 import ./header { Side }
 import ./sample { Sample }
-
-const page_size = 4096
 
 // No tag begins with this byte, or with any that's one bit away from it.
 const scribble: u8 = 0x4f

@@ -1,6 +1,7 @@
 // Puts all the evidence about a snapshot together.
 import ./blocks { header_size, max_heap_size }
 import ./chains { Chain, MinLength }
+import ./culprits
 import ./findings { Finding }
 import ./header
 import ./layout { Layout }
@@ -20,7 +21,7 @@ pub fn examine(heap: [u8], min_length: MinLength = chains.default_min_length) ->
 
   survey = chains.survey(heap, min_length)
   var layout = take survey.layout
-  var found = check_header(heap) + explain_gaps(layout)
+  var found = check_header(heap) + explain_gaps(heap, layout)
   for finding in lists.check(heap, layout) {
     if finding.start >= header_size { layout.doubt(layout.find(finding.start)) }
     found.push(finding)
@@ -45,12 +46,13 @@ fn check_header(heap: [u8]) -> List<Finding> {
   found
 }
 
-fn explain_gaps(layout: Layout) -> List<Finding> {
+fn explain_gaps(heap: [u8], layout: Layout) -> List<Finding> {
   var found = List<Finding>()
   for index in 0..layout.span_count() {
     span = layout.span(index)
     if span.kind is :doubtful {
-      found.push(Finding { start: span.start, end: span.end, problem: :broken_tags })
+      problem = culprits.diagnose(heap, span.start, span.end)
+      found.push(Finding { start: span.start, end: span.end, problem })
     }
   }
 

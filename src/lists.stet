@@ -115,7 +115,10 @@ fn Walk.follow(edit self, edit ring: [Node], side: Side) {
       :later_node(_) | :used_block(_) | :nowhere => {}
     }
 
-    if not is_excused { @suspect(holder.at, :bad_link(side, holder.link(side))) }
+    if not is_excused {
+      @suspect(holder.at, :bad_link(side, holder.link(side), expected.at))
+    }
+
     if is_excused and is_returned { ring[position].is_confirmed = true }
     position = resume
   }

@@ -30,19 +30,20 @@ test "a bad link is blamed on the block that holds it, and not on its neighbors"
   )
   var heap = heap_of("fffxfuuf-fff")
   set_link(edit heap, cell(4), side, target)
-  expect problems(heap) == [(cell(4), :bad_link(side, target))]
+  neighbor = if side is :next { cell(9) } else { cell(2) }
+  expect problems(heap) == [(cell(4), :bad_link(side, target, neighbor))]
 }
 
 test "a link that leads back along its list is bad" {
   var heap = heap_of("ffff")
   set_link(edit heap, cell(2), :next, u64(cell(0)))
-  expect problems(heap) == [(cell(2), :bad_link(:next, u64(cell(0))))]
+  expect problems(heap) == [(cell(2), :bad_link(:next, u64(cell(0)), cell(3)))]
 }
 
 test "a lone link that leaps far ahead doesn't dispute the blocks between" {
   var heap = heap_of("fffff")
   set_link(edit heap, cell(0), :next, u64(cell(4)))
-  expect problems(heap) == [(cell(0), :bad_link(:next, u64(cell(4))))]
+  expect problems(heap) == [(cell(0), :bad_link(:next, u64(cell(4)), cell(1)))]
 }
 
 test "blocks that the list passes over are unlisted, even if they link to each other" {
@@ -56,7 +57,8 @@ test "blocks that the list passes over are unlisted, even if they link to each o
 test "a removal that stopped halfway puts both blocks in doubt" {
   var heap = heap_of("fff")
   set_link(edit heap, cell(0), :next, u64(cell(2)))
-  expect problems(heap) == [(cell(0), :bad_link(:next, u64(cell(2)))), (cell(1), :unlisted)]
+  expect problems(heap)
+    == [(cell(0), :bad_link(:next, u64(cell(2)), cell(1))), (cell(1), :unlisted)]
 }
 
 test "a used block that's still listed is blamed, even once its links are written over" {
@@ -69,13 +71,14 @@ test "a used block that's still listed is blamed, even once its links are writte
 test "a lone link to a used block puts both in doubt" {
   var heap = heap_of("fuf")
   set_link(edit heap, cell(0), :next, u64(cell(1)))
-  expect problems(heap) == [(cell(0), :bad_link(:next, u64(cell(1)))), (cell(1), :still_listed)]
+  expect problems(heap)
+    == [(cell(0), :bad_link(:next, u64(cell(1)), cell(2))), (cell(1), :still_listed)]
 }
 
 test "a used block of another size is only in doubt if it links back" {
   var heap = heap_of("fu-f")
   set_link(edit heap, cell(0), :next, u64(cell(1)))
-  expect problems(heap) == [(cell(0), :bad_link(:next, u64(cell(1))))]
+  expect problems(heap) == [(cell(0), :bad_link(:next, u64(cell(1)), cell(3)))]
   set_link(edit heap, cell(1), :previous, u64(cell(0)))
   expect problems(heap) == [(cell(1), :still_listed)]
 }

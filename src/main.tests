@@ -98,8 +98,8 @@ test "the whole report on a damaged heap, with its map" with scenarios {
       0x00000140..0x000001c0  doubtful
       0x000001c0..0x00000200  used
 
-      0x00000140..0x000001c0  no chain of agreeing tags covers these bytes
-          likely culprit: a stray write
+      0x00000140..0x000001c0  the head at 0x00000140 is written over, but not its foot
+          likely culprit: a write before the start of the block at 0x00000140 (128 bytes)
 
       1 finding
 

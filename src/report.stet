@@ -71,7 +71,6 @@ fn row(name: Str, spans: Str, bytes: Str) -> Text {
 }
 
 fn finding_lines(finding: Finding) -> Text {
-  explanation = finding.problem.explain()
-  "{range(finding.start, finding.end)}  {explanation.evidence}\n"
-    + "    likely culprit: {explanation.culprit}\n"
+  "{range(finding.start, finding.end)}  {finding.problem.evidence()}\n"
+    + "    likely culprit: {finding.problem.culprit()}\n"
 }
