@@ -7,6 +7,7 @@
 // At most one block starts or ends at any offset, so no two chains share a block. That's what keeps
 // the work linear, however many chains there are and however they overlap.
 import ./blocks { grain, header_size }
+import ./header
 import ./layout { Layout }
 
 // A lone tag just beyond either end of a chain still says where its block lay. The chain's reach
@@ -29,7 +30,11 @@ pub fn survey(heap: [u8], min_length: MinLength) -> Survey {
   }
 
   backward = walk_backward(heap, last_boundary)
-  chains = [forward] + search(heap, backward.start, min_length) + [backward]
+  var chains = [forward] + search(heap, backward.start, min_length)
+
+  // A cut can fall just after a stale block, so the end of a cut snapshot vouches for nothing.
+  is_cut = header.declared_size(heap) is some(size) and size > heap.size
+  if not is_cut or backward.length >= min_length { chains.push(backward) }
   Survey { layout: classify(heap, without_stale(chains)), forward, backward }
 }
 

@@ -89,3 +89,10 @@ test "a chain that starts inside a walk and outruns it disputes the blocks that 
   smash_head(edit heap, 5)
   expect trusted(heap) == "u?????????u"
 }
+
+test "a stale block that ends just at a cut isn't trusted" {
+  var heap = heap_of("uu---")
+  add_stale(edit heap, 2, "u")
+  smash_head(edit heap, 1)
+  expect trusted(heap[..cell(3)]) == "u??"
+}

@@ -12,7 +12,7 @@ pub const page_size = 4096
 pub fn diagnose(heap: [u8], start: Size, end: Size) -> Problem {
   require blocks.header_size <= start < end <= heap.size
 
-  if heap.load_le64(header.size_field) == u64(start) { return :beyond_heap }
+  if header.declared_size(heap) == start { return :beyond_heap }
   if blocks.starting_at(heap, start) is not none { return :overlap }
   if heap.size - start < tag_size { return :cut_short }
   block = blocks.by_head(heap, start) else return diagnose_head(heap, start, end)

@@ -8,7 +8,7 @@
 // larger ones too. Each list is a ring of nodes: its root, and then its blocks in address order. A
 // node has two links, which hold the offsets of the next node and the previous one. A block's links
 // follow its head. No link is ever zero, so zeroed memory can't pass for an empty list.
-import ./blocks { Block, header_size, tag_size }
+import ./blocks { Block, grain, header_size, max_heap_size, tag_size }
 
 pub const signature = "HEAPSNP1"
 pub const size_field = 8
@@ -26,6 +26,12 @@ pub table Side | offset: Size {
 
 pub fn Side.opposite(self) -> Side {
   if self is :next { :previous } else { :next }
+}
+
+// Returns the heap's size as the header gives it, unless no heap could have that size.
+pub fn declared_size(heap: [u8]) -> Size? {
+  size = try heap.le64(size_field)
+  if header_size <= size <= max_heap_size and size % grain == 0 { Int(size) } else { none }
 }
 
 pub fn list_for(block: Block) -> ListNumber {

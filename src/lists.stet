@@ -151,7 +151,7 @@ fn Walk.detour(self, ring: [Node], position: Size, side: Side) -> Detour {
   }
 
   if target >= @heap.size {
-    was_cut_off = u64(target) < @heap.load_le64(header.size_field)
+    was_cut_off = header.declared_size(@heap) is some(size) and target < size
     return if was_cut_off { :lost_block } else { :nowhere }
   }
 
