@@ -9,6 +9,7 @@
 import ./blocks { grain, header_size }
 import ./header
 import ./layout { Layout }
+import ./prefix_max { PrefixMax }
 
 // A lone tag just beyond either end of a chain still says where its block lay. The chain's reach
 // takes in that block, so that nothing else is trusted there.
@@ -77,22 +78,26 @@ fn search(heap: [u8], limit: Size, min_length: MinLength) -> List<Chain> {
   found
 }
 
-// A chain that lies within the reach of a larger one is taken for stale tags in that one's blocks.
-fn Chain.hides(self, other: Chain) -> Bool {
-  @reach_start <= other.start
-    and other.end <= @reach_end
-    and other.end - other.start < @end - @start
-}
+// Takes the chains from the largest down, and drops each that lies within the reach of one that was
+// kept, as stale tags in that one's blocks. The chains have to be in order of their starts, and
+// those that are left are then in order of their ends too.
+fn without_stale(chains: [Chain]) -> List<Chain> {
+  var largest_first = List.filled_by(chains.size, i => i)
+  largest_first.sort_by_int(i => chains[i].start - chains[i].end)
 
-// Drops each chain that its neighbor hides, looking forward and then backward. The chains have to
-// be in order of their starts, and those that are left are then in order of their ends too.
-fn without_stale(chains: [Chain]) -> List<Chain> { sweep(sweep(chains).reversed()).reversed() }
+  // Position i has the farthest reach of the kept chains that reach back as far as chain i.
+  var reaches = PrefixMax.new(chains.size), is_kept = List.filled(chains.size, false)
+  for i in largest_first {
+    chain = chains[i]
+    if reaches.get(i) >= chain.end { continue }
+    is_kept[i] = true
+    first_reached = chains.partition_point(other => other.start < chain.reach_start)
+    reaches.raise_from(first_reached, chain.reach_end)
+  }
 
-fn sweep(chains: [Chain]) -> List<Chain> {
   var kept = List<Chain>()
-  for chain in chains {
-    if kept.last() is some(neighbor) and neighbor.hides(chain) { continue }
-    kept.push(chain)
+  for i, chain in chains {
+    if is_kept[i] { kept.push(chain) }
   }
 
   kept

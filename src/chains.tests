@@ -96,3 +96,11 @@ test "a stale block that ends just at a cut isn't trusted" {
   smash_head(edit heap, 1)
   expect trusted(heap[..cell(3)]) == "u??"
 }
+
+test "a stale chain's lone tag doesn't hide a smaller chain that's real" {
+  var heap = heap_of("uuuuuuuuu-------uuuu")
+  add_stale(edit heap, 9, "uuuuu")
+  add_head(edit heap, 14, "f-----")
+  smash_foot(edit heap, 15)
+  expect trusted(heap) == "uuuuuuuu????????uuuu"
+}
