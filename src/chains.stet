@@ -30,12 +30,15 @@ pub fn survey(heap: [u8], min_length: MinLength) -> Survey {
     return Survey { layout: classify(heap, [forward]), forward, backward: forward }
   }
 
+  // A cut can fall just after a stale block, so the end of the snapshot only vouches for the
+  // backward walk if the header says that the heap ends there.
   backward = walk_backward(heap, last_boundary)
-  var chains = [forward] + search(heap, backward.start, min_length)
+  chains = if header.declared_size(heap) == heap.size {
+    [forward] + search(heap, backward.start, min_length) + [backward]
+  } else {
+    [forward] + search(heap, last_boundary, min_length)
+  }
 
-  // A cut can fall just after a stale block, so the end of a cut snapshot vouches for nothing.
-  is_cut = header.declared_size(heap) is some(size) and size > heap.size
-  if not is_cut or backward.length >= min_length { chains.push(backward) }
   Survey { layout: classify(heap, without_stale(chains)), forward, backward }
 }
 

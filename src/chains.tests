@@ -94,6 +94,7 @@ test "a stale block that ends just at a cut isn't trusted" {
   var heap = heap_of("uu---")
   add_stale(edit heap, 2, "u")
   smash_head(edit heap, 1)
+  if each(true, false) { heap[..256].fill(0) }  // Then nothing says that there was a cut.
   expect trusted(heap[..cell(3)]) == "u??"
 }
 
@@ -103,4 +104,12 @@ test "a stale chain's lone tag doesn't hide a smaller chain that's real" {
   add_head(edit heap, 14, "f-----")
   smash_foot(edit heap, 15)
   expect trusted(heap) == "uuuuuuuu????????uuuu"
+}
+
+test "a stale block that ends just at a cut doesn't hide a chain from the search" {
+  var heap = heap_of("uu-uuuu-")
+  add_stale(edit heap, 2, "u----")
+  smash_foot(edit heap, 2)
+  smash_foot(edit heap, 7)
+  expect trusted(heap[..cell(7)]) == "u??uuu?"
 }

@@ -1,0 +1,148 @@
+// Tries the rules in NOTES.md on heaps that are damaged at random, and on heaps that are forged.
+import random { Rng }
+import ./blocks { Block, State }
+import ./chains
+import ./damage { Damage }
+import ./examiner { examine }
+import ./header { Side }
+import ./layout { Layout }
+import ./plain { PlainBlock }
+import ./repair { repair }
+import ./sample
+import ./sketch { cell, heap_of }
+
+fn as_plain(block: Block) -> PlainBlock {
+  PlainBlock { start: block.start, end: block.end, state: Int(block.state.code) }
+}
+
+fn sound_blocks(layout: Layout) -> List<PlainBlock> {
+  List
+    .filled_by(layout.span_count(), i => layout.span(i))
+    .filter_map(span => span.block())
+    .map(as_plain)
+}
+
+// Checks what has to hold for any bytes at all, and returns the sound blocks.
+fn check_rules(heap: [u8], min_length: Int) -> List<PlainBlock> {
+  result = examine(heap, min_length)
+  var fixed = copy heap
+  repair(edit fixed, result.layout)
+
+  is_undamaged = plain.parse(heap) is not none
+  expect result.findings.is_empty() == is_undamaged
+  expect (fixed == heap) == is_undamaged
+  expect sound_blocks(chains.survey(heap, min_length).layout) == plain.trusted(heap, min_length)
+
+  // The copy is a heap, with one block for each span.
+  copied = plain.parse(fixed) else panic("the copy is damaged")
+  expect examine(fixed).findings == []
+  expect result.layout.size() == heap.size and result.layout.span_count() == copied.size + 1
+  for i, block in copied {
+    span = result.layout.span(i + 1)
+    expect (block.start, block.end) == (Int(span.start), span.end.round_up(16))
+    expect block.state == if span.kind is :sound(state) { Int(state.code) } else { plain.fenced }
+    expect result.findings.count(finding => finding.start == span.start)
+      == Int(span.kind is :doubtful)
+
+    // Only a new fence's tags and a free block's links may change.
+    (from, to) = match span.kind {
+      :doubtful => (block.start + 8, min(block.end - 8, span.end))
+      :sound(:free) => (block.start + 24, block.end)
+      else => (block.start, block.end)
+    }
+
+    if from < to { expect fixed[from..to] == heap[from..to] }
+  }
+
+  sound_blocks(result.layout)
+}
+
+fn has_its_tags(heap: [u8], block: Block) -> Bool {
+  heap.le64(block.start) == block.tag() and heap.le64(block.foot()) == block.tag()
+}
+
+type Damages = List<Damage> where it.size <= 12
+
+test "what's salvaged from a damaged sample was really there" (seed: Int, damages: Damages) {
+  var rng = random.new(seed), made = sample.make(12_288, edit rng)
+  _ = damage.inflict(edit made, damages, 1, edit rng) catch damage.NoVictim { return }
+  sound = check_rules(made.heap, 3)
+
+  // No decoy is salvaged, and no live data is offered as free.
+  for block in sound {
+    real = made.blocks.first_where(other => other.start == block.start) else panic("a decoy")
+    expect real.end == block.end and (block.state == plain.used or real.state is :free)
+  }
+
+  // Fencing off everything wouldn't do: used blocks survive if three in a row have their tags.
+  for i in 0..made.blocks.size - 2 {
+    run = made.blocks[i..i + 3]
+    if run.all(block => has_its_tags(made.heap, block)) {
+      expect run.all(block => block.state is :free or sound.has(as_plain(block)))
+    }
+  }
+}
+
+const cells = 24
+
+// Unlike real damage, a forgery has valid seals and plausible links.
+type Forgery = head | foot | chain | smashed_word | link | joined_nodes
+
+fn any_block(start: Size, edit rng: Rng) -> Block {
+  state = State.all[rng.below(3)]
+  Block { start, end: min(start + 32 * rng.between(1, 8), cell(cells)), state }
+}
+
+fn any_start(edit rng: Rng) -> Size { cell(0) + 32 * rng.below(2 * cells) }
+
+fn any_node(edit rng: Rng) -> Size {
+  if rng.below(6) == 0 { header.root(rng.below(3)) } else { cell(rng.below(cells)) }
+}
+
+fn forge(edit heap: [u8], forgery: Forgery, edit rng: Rng) {
+  var block = any_block(any_start(edit rng), edit rng)
+  (node, other_node) = (any_node(edit rng), any_node(edit rng))
+  match forgery {
+    :head => heap.store_le64(block.start, block.tag())
+    :foot => heap.store_le64(block.foot(), block.tag())
+    :chain => for _ in 0..rng.between(1, 5) {
+      block.write_tags(edit heap)
+      if block.end < heap.size { block = any_block(block.end, edit rng) }
+    }
+    :smashed_word => heap.store_le64(8 * rng.below(heap.size / 8), rng.next() >> rng.below(64))
+    :link => heap.store_le64(header.link_field(node, Side.all[rng.below(2)]), u64(other_node))
+    :joined_nodes => header.join(edit heap, node, other_node)
+  }
+}
+
+fn forged_heap(forgeries: [Forgery], is_cut: Bool, edit rng: Rng) -> List<u8> {
+  var drawing = "f"
+  for _ in 1..cells {
+    drawing.add(["u", "u", "f", "f", "f", "x", "-", "-"][rng.below(8)])
+  }
+
+  var heap = heap_of(drawing)
+  for forgery in forgeries { forge(edit heap, forgery, edit rng) }
+  if is_cut { heap.truncate(rng.between(cell(0), heap.size)) }
+  heap
+}
+
+type Forgeries = List<Forgery> where it.size <= 16
+
+test "the rules hold for forged heaps" (seed: Int, forgeries: Forgeries, is_cut: Bool) {
+  var rng = random.new(seed)
+  heap = forged_heap(forgeries, is_cut, edit rng)
+  for min_length in 1..=3 {
+    // Whatever is offered as free has a neighbor that links back to it.
+    for block in check_rules(heap, min_length) {
+      expect block.state != plain.free
+        or links_back(heap, block.start + 8, 8, block.start)
+        or links_back(heap, block.start + 16, 0, block.start)
+    }
+  }
+}
+
+fn links_back(heap: [u8], link: Int, back_link: Int, block: Int) -> Bool {
+  node = Int.of(heap.load_le64(link)) else return false
+  node < heap.size and heap.le64(node + back_link + if node < 256 { 0 } else { 8 }) == u64(block)
+}
