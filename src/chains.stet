@@ -6,10 +6,15 @@
 //
 // At most one block starts or ends at any offset, so no two chains share a block. That's what keeps
 // the work linear, however many chains there are and however they overlap.
-import ./blocks { grain, header_size }
+import parallel
+import ./blocks { Block, grain, header_size }
 import ./header
 import ./layout { Layout }
 import ./prefix_max { PrefixMax }
+
+const search_part_size = 1 << 20
+const prefetch_distance = 2048
+const cache_line = 64
 
 // A lone tag just beyond either end of a chain still says where its block lay. The chain's reach
 // takes in that block, so that nothing else is trusted there.
@@ -45,11 +50,20 @@ pub fn survey(heap: [u8], min_length: MinLength) -> Survey {
 fn walk_forward(heap: [u8], start: Size) -> Chain {
   var end = start, length: Size = 0
   while blocks.starting_at(heap, end) is some(block) {
+    prefetch_beyond(heap, block)
     end = block.end
     length += 1
   }
 
   chain_between(heap, start, end, length)
+}
+
+// Each step of a walk needs the one before, so it would otherwise wait for memory at every block.
+inline fn prefetch_beyond(heap: [u8], block: Block) {
+  for at in max(block.start + prefetch_distance, block.end)
+      ..block.end + prefetch_distance by cache_line {
+    heap.prefetch(at)
+  }
 }
 
 fn walk_backward(heap: [u8], end: Size) -> Chain {
@@ -71,8 +85,19 @@ fn chain_between(heap: [u8], start: Size, end: Size, length: Size) -> Chain {
 // Returns the long chains that start after the first block and before `limit`, in order. It looks
 // inside the forward walk's blocks too, since a chain that starts there may dispute them.
 fn search(heap: [u8], limit: Size, min_length: MinLength) -> List<Chain> {
+  parts = parallel.filled_by(limit.ceil_div(search_part_size), part => {
+    from = max(part * search_part_size, header_size + grain)
+    search_part(heap, from, min((part + 1) * search_part_size, limit), min_length)
+  })
+
+  parts.join([])
+}
+
+// A chain belongs to the part that it starts in, however far it runs.
+fn search_part(heap: [u8], from: Size, to: Size, min_length: MinLength) -> List<Chain> {
   var found = List<Chain>()
-  for at in header_size + grain..limit by grain {
+  for at in from..to by grain {
+    heap.prefetch(at + prefetch_distance)
     if blocks.by_head(heap, at) is none or blocks.ending_at(heap, at) is not none { continue }
     chain = walk_forward(heap, at)
     if chain.length >= min_length { found.push(chain) }
@@ -123,6 +148,7 @@ fn classify(heap: [u8], chains: [Chain]) -> Layout {
         layout.extend_to(block.end, :sound(block.state))
       }
 
+      prefetch_beyond(heap, block)
       at = block.end
     }
 
