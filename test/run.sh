@@ -19,7 +19,20 @@ expect_text() {
 }
 
 expect_exit 0 "$PROGRAM" sample -o good.heap
-expect_text out '65,536 bytes'
+expect_exit 0 "$PROGRAM" examine good.heap --repair copy.heap
+cmp good.heap copy.heap
+
+expect_exit 0 "$PROGRAM" sample -o crash.heap -d overrun -d write-after-free -d bit-flip
+expect_exit 1 "$PROGRAM" examine crash.heap --repair fixed.heap
+expect_text out '3 findings'
+expect_exit 0 "$PROGRAM" examine fixed.heap
+expect_text out 'no findings'
+
+# The snapshot can't be replaced under another name either.
+ln -s crash.heap link.heap
+cp crash.heap before.heap
+expect_exit 2 "$PROGRAM" examine crash.heap --repair link.heap
+cmp before.heap crash.heap
 
 expect_exit 0 "$PROGRAM" --help
 expect_text out usage

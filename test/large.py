@@ -1,0 +1,78 @@
+#!/usr/bin/env python3
+"""Runs the built program, $PROGRAM, on a large sample and on heaps that are built to be slow.
+
+Each of the slow heaps has about a million blocks, so quadratic work would take far longer than the
+time limit, which is itself a hundred times what a run should need.
+"""
+import filecmp
+import os
+import subprocess
+from array import array
+
+TIME_LIMIT = 60
+SIZE = 32 << 20
+USED, FREE = 1, 2
+
+
+def run(exit_code, arguments):
+    done = subprocess.run(
+        [os.environ["PROGRAM"], *arguments.split()],
+        capture_output=True, text=True, timeout=TIME_LIMIT,
+    )
+    assert done.returncode == exit_code, (arguments, done.returncode, done.stderr)
+    return done.stdout
+
+
+def spans(report, kind):
+    row = next(line for line in report.splitlines() if line.startswith(kind + " "))
+    return int(row.split()[1].replace(",", ""))
+
+
+def examine_and_repair(options=""):
+    report = run(1, f"examine damaged --repair repaired {options}")
+    again = run(0, "examine repaired")
+    assert spans(again, "fenced") == spans(report, "doubtful")
+    assert all(spans(again, kind) == spans(report, kind) for kind in ["used", "free"])
+    return report
+
+
+def examine_forged(blocks, link=None, options=""):
+    """Writes the tags of (start, size, state) blocks, and sets both links of each to link(start)."""
+    words = array("Q", bytes(SIZE))
+    words[0], words[1] = int.from_bytes(b"HEAPSNP1", "little"), SIZE
+    for start, size, state in blocks:
+        seal = ((start * 0x9E3779B97F4A7C15 ^ (size | state)) * 0xD6E8FEB86659FD93) % 2**64 >> 40
+        words[start // 8] = words[(start + size) // 8 - 1] = seal << 40 | size | state
+        if link:
+            words[start // 8 + 1] = words[start // 8 + 2] = link(start)
+    with open("damaged", "wb") as file:
+        words.tofile(file)
+    return examine_and_repair(options)
+
+
+# A large sample is copied exactly, and a damaged one loses little.
+run(0, "sample -o good --size 256M")
+whole = run(0, "examine good --repair copy")
+assert filecmp.cmp("good", "copy", shallow=False)
+kinds = "overrun underrun bit-flip half-free write-after-free unlisted still-listed lost-page"
+run(0, "sample -o damaged --size 256M --times 100" + "".join(f" -d {k}" for k in kinds.split()))
+report = examine_and_repair()
+assert all(spans(report, kind) > 0.99 * spans(whole, kind) for kind in ["used", "free"])
+
+# A break after every third block. Some of these chains straddle the parts of the parallel search.
+starts = range(256, SIZE - 112, 112)
+report = examine_forged((start + 32 * i, 32, USED) for start in starts for i in range(3))
+assert spans(report, "used") == 3 * len(starts) and spans(report, "doubtful") == len(starts)
+
+# Each block lies inside the one before.
+nest = ((at, SIZE + 256 - 2 * at, USED) for at in range(272, SIZE // 2, 16))
+assert spans(examine_forged(nest, options="--min-chain 1"), "used") == 1
+
+# Each block crosses all the others.
+crossing = ((at, SIZE // 2, USED) for at in range(272, SIZE // 2, 16))
+assert spans(examine_forged(crossing, options="--min-chain 1"), "used") == 0
+
+# Every link loops back to its own block, or else leaps to the last block.
+for link in [lambda start: start, lambda start: SIZE - 32]:
+    all_free = ((at, 32, FREE) for at in range(256, SIZE, 32))
+    assert spans(examine_forged(all_free, link), "free") == 0
