@@ -52,6 +52,10 @@ pub fn Block.write_tags(self, edit heap: [u8]) {
   heap.store_le64(@foot(), @tag())
 }
 
+pub spec fn has_tags(heap: [u8], block: Block) -> Bool {
+  heap.le64(block.start) == block.tag() and heap.le64(block.foot()) == block.tag()
+}
+
 fn seal(start: Size, fields: u64) -> u64 {
   (((u64(start) *% 0x9e37_79b9_7f4a_7c15) ^ fields) *% 0xd6e8_feb8_6659_fd93) >> seal_shift
 }
@@ -65,6 +69,8 @@ table state_of(code: u64) -> State? {
 
 // Returns the block that the tag describes, if it's a valid tag for a block at `start`.
 inline fn decode(tag: u64, start: Size) -> Block? {
+  claim if result is some(block) { block.start == start and block.tag() == tag }
+
   if seal(start, tag & (size_mask | state_mask)) != tag >> seal_shift { return none }
   state = try state_of(tag & state_mask)
   end = start + Int(tag & size_mask)
@@ -83,12 +89,18 @@ pub fn by_foot(heap: [u8], end: Size) -> Block? {
 
 // Returns the block that starts at `start`, if its two tags agree.
 pub fn starting_at(heap: [u8], start: Size) -> Block? {
+  claim never panics
+  claim if result is some(block) { block.start == start and has_tags(heap, block) }
+
   block = try by_head(heap, start)
   if heap.le64(block.foot()) == heap.load_le64(start) { block } else { none }
 }
 
 // Returns the block that ends at `end`, if its two tags agree.
 pub fn ending_at(heap: [u8], end: Size) -> Block? {
+  claim never panics
+  claim if result is some(block) { block.end == end and has_tags(heap, block) }
+
   block = try by_foot(heap, end)
   if heap.load_le64(block.start) == heap.load_le64(block.foot()) { block } else { none }
 }

@@ -39,12 +39,19 @@ pub fn Layout.span(self, index: Size) -> Span {
 pub fn Layout.find(self, offset: Size) -> Size {
   require offset < @size()
 
+  // Every byte is in one span, and in no other.
+  claim result < @span_count()
+  claim every index in 0..@span_count() {
+    (@span(index).start <= offset < @span(index).end) == (index == result)
+  }
+
   @ends.partition_point(end => end <= offset)
 }
 
 // Classifies all the bytes up to `end` that haven't been yet, if there are any, as one span.
 pub fn Layout.extend_to(edit self, end: Size, kind: Kind) {
   require end >= @size()
+  claim @size() == end
 
   if end == @size() { return }
   @ends.push(end)
@@ -53,6 +60,7 @@ pub fn Layout.extend_to(edit self, end: Size, kind: Kind) {
 
 pub fn Layout.doubt(edit self, index: Size) {
   require index < @span_count()
+  claim @size() == (old self).size()
 
   @kinds[index] = :doubtful
 }
