@@ -47,6 +47,8 @@ pub fn Block.tag(self) -> u64 {
 
 pub fn Block.write_tags(self, edit heap: [u8]) {
   require @end <= heap.size
+  claim has_tags(heap, self)
+  claim every at in 0..heap.size { @start <= at < @end or heap[at] == old heap[at] }
 
   heap.store_le64(@start, @tag())
   heap.store_le64(@foot(), @tag())

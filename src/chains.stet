@@ -142,7 +142,6 @@ fn classify(heap: [u8], chains: [Chain]) -> Layout {
   for i in reverse 1..chains.size { ceilings[i - 1] = min(ceilings[i], chains[i].reach_start) }
 
   var layout = Layout.new(), floor: Size = header_size
-  layout.extend_to(header_size, :header)
   for i, chain in chains {
     var at = chain.start
     while blocks.starting_at(heap, at) is some(block) and block.end <= ceilings[i] {

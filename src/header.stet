@@ -52,7 +52,7 @@ pub fn join(edit heap: [u8], first: Size, second: Size) {
 }
 
 // Writes the free lists from scratch, and then the header. It reads nothing from the heap.
-pub type Writer { last_nodes: [Size; list_count] }
+pub type Writer { pub readonly last_nodes: [Size; list_count] }
 
 pub fn Writer.new() -> Writer {
   var last_nodes = [Size(0); list_count]
@@ -71,6 +71,10 @@ pub fn Writer.add_free(edit self, edit heap: [u8], block: Block) {
 
 pub fn Writer.finish(self, edit heap: [u8]) {
   require heap.size >= header_size
+  claim every at in header_size..heap.size {
+    heap[at] == old heap[at]
+      or any node in @last_nodes { node <= at < node + 24 and node + 16 > header_size }
+  }
 
   heap[..size_field].copy_from(signature)
   heap.store_le64(size_field, u64(heap.size))

@@ -1,6 +1,6 @@
 // A layout says what each byte of a snapshot is. It only stores where each span ends, since the
 // next one starts there, so it has no way to skip a byte or to count one twice.
-import ./blocks { Block, State }
+import ./blocks { Block, State, grain, header_size }
 
 pub type Kind = header | sound(State) | doubtful
 
@@ -14,16 +14,20 @@ pub fn Span.block(self) -> Block? {
 
 // Two lists take 9 bytes for each span, where a list of Spans would take 24.
 pub type Layout { ends: List<Size>, kinds: List<Kind> }
-  claim @ends.size == @kinds.size
-  claim every i in 0..@ends.size { @ends[i] > 0 }
+  claim @ends.size == @kinds.size > 0
+  claim @ends[0] == header_size and @kinds[0] is :header
   claim every i in 0..@ends.size, j in 0..i { @ends[j] < @ends[i] }
 
-pub fn Layout.new() -> Layout { Layout { ends: [], kinds: [] } }
+  // Only the last span can end off the grain, as it does if a snapshot was cut short.
+  claim every i in 0..@ends.size - 1 { @ends[i] % grain == 0 }
+
+// Returns a layout of just the header.
+pub fn Layout.new() -> Layout { Layout { ends: [header_size], kinds: [:header] } }
 
 pub fn Layout.span_count(self) -> Size { @ends.size }
 
 // Returns the number of bytes that have been classified.
-pub fn Layout.size(self) -> Size { @ends.last() else 0 }
+pub fn Layout.size(self) -> Size { @ends[@ends.size - 1] }
 
 pub fn Layout.span(self, index: Size) -> Span {
   require index < @span_count()
@@ -50,7 +54,7 @@ pub fn Layout.find(self, offset: Size) -> Size {
 
 // Classifies all the bytes up to `end` that haven't been yet, if there are any, as one span.
 pub fn Layout.extend_to(edit self, end: Size, kind: Kind) {
-  require end >= @size()
+  require end >= @size(), @size() % grain == 0
   claim @size() == end
 
   if end == @size() { return }
@@ -59,7 +63,7 @@ pub fn Layout.extend_to(edit self, end: Size, kind: Kind) {
 }
 
 pub fn Layout.doubt(edit self, index: Size) {
-  require index < @span_count()
+  require 0 < index < @span_count()
   claim @size() == (old self).size()
 
   @kinds[index] = :doubtful

@@ -1,7 +1,7 @@
 test "each byte is in just the span that find gives" (steps: List<(u8, Kind)>) {
-  var layout = Layout.new(), kind_of_byte = List<Kind>()
+  var layout = Layout.new(), kind_of_byte = List.filled(256, Kind.header)
   for (size, kind) in steps {
-    kind_of_byte.grow_by(size % 4, kind)
+    kind_of_byte.grow_by(size % 4 * 16, kind)
     layout.extend_to(kind_of_byte.size, kind)
   }
 
@@ -17,7 +17,6 @@ test "each byte is in just the span that find gives" (steps: List<(u8, Kind)>) {
 
 test "doubting a span changes only its kind" {
   var layout = Layout.new()
-  layout.extend_to(256, :header)
   layout.extend_to(288, :sound(:free))
   layout.doubt(1)
   expect layout.span(0) == Span { start: 0, end: 256, kind: :header }
