@@ -28,7 +28,7 @@ pub data Survey { layout: Layout, forward: Chain, backward: Chain }
 
 pub fn survey(heap: [u8], min_length: MinLength) -> Survey {
   require heap.size >= header_size
-  claim result.layout.size() == heap.size
+  claim result.layout.size() == heap.size, result.layout.is_borne_out_by(heap)
 
   last_boundary = heap.size / grain * grain
   forward = walk_forward(heap, header_size)
@@ -135,7 +135,7 @@ fn without_stale(chains: [Chain]) -> List<Chain> {
 // A block is sound if it's beyond the reach of every other chain, and everything else is doubtful.
 // The chains have to be in order of their starts, and of their ends.
 fn classify(heap: [u8], chains: [Chain]) -> Layout {
-  claim result.size() == heap.size
+  claim result.size() == heap.size, result.is_borne_out_by(heap)
 
   // ceilings[i] is the lowest offset that any chain after chain i reaches.
   var ceilings = List.filled(chains.size, heap.size)

@@ -19,6 +19,7 @@ pub fn examine(heap: [u8], min_length: MinLength = chains.default_min_length) ->
   // Any bytes that are the size of a heap are examined, and all of them are classified.
   claim succeeds == (header_size <= heap.size <= max_heap_size)
   claim if succeeds { result.layout.size() == heap.size }
+  claim if succeeds { result.layout.is_borne_out_by(heap) }
 
   if heap.size < header_size { fail NotAHeap.too_short }
   if heap.size > max_heap_size { fail NotAHeap.too_long }

@@ -68,3 +68,10 @@ pub fn Layout.doubt(edit self, index: Size) {
 
   @kinds[index] = :doubtful
 }
+
+// Whether each block that's called sound has both of its tags in the heap.
+pub spec fn Layout.is_borne_out_by(self, heap: [u8]) -> Bool {
+  every i in 0..@span_count() {
+    if @span(i).block() is some(block) { blocks.has_tags(heap, block) }
+  }
+}
