@@ -61,10 +61,8 @@ fn walk_forward(heap: [u8], start: Size) -> Chain {
 
 // Each step of a walk needs the one before, so it would otherwise wait for memory at every block.
 inline fn prefetch_beyond(heap: [u8], block: Block) {
-  for at in max(block.start + prefetch_distance, block.end)
-      ..block.end + prefetch_distance by cache_line {
-    heap.prefetch(at)
-  }
+  from = max(block.start + prefetch_distance, block.end)
+  for at in from..block.end + prefetch_distance by cache_line { heap.prefetch(at) }
 }
 
 fn walk_backward(heap: [u8], end: Size) -> Chain {

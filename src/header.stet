@@ -71,6 +71,8 @@ pub fn Writer.add_free(edit self, edit heap: [u8], block: Block) {
 
 pub fn Writer.finish(self, edit heap: [u8]) {
   require heap.size >= header_size
+
+  // Beyond the header, it only writes in the first 24 bytes of each list's last block.
   claim every at in header_size..heap.size {
     heap[at] == old heap[at]
       or any node in @last_nodes { node <= at < node + 24 and node + 16 > header_size }

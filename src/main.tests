@@ -157,3 +157,38 @@ test "whatever fails, the copy is whole or isn't there" with scenarios {
     check_all_or_nothing("examine a --repair b")
   })
 }
+
+test "the README's example" with scenarios {
+  with_tool(() => {
+    expect run_command("sample -o crash.heap -d overrun -d write-after-free -d bit-flip").stdout
+      .ends_with("overrun at 0x000086b0\nwrite-after-free at 0x0000abb0\nbit-flip at 0x000064f0\n")
+    findings = """
+      0x000064f0..0x00006520  two tags agree but for bit 4 of the byte at 0x000064f4
+          likely culprit: a flipped bit
+      0x000086b0..0x000087d0  the foot at 0x00008738 is written over, but not its head
+          likely culprit: a write past the end of the block at 0x000086b0 (144 bytes)
+      0x0000abb0..0x0000af30  the next link is 0x4f4f4f4f4f4f4f4f, where the tags call for 0x00000050
+          likely culprit: a write to this block after it was freed
+
+      3 findings
+
+      """
+    expect run_command("examine crash.heap --repair fixed.heap").stdout.ends_with(findings)
+    expect run_command("examine fixed.heap").exit_code == 0
+  })
+}
+
+test "the report words each kind of damage in its own way" with scenarios {
+  (kind, words) = each(
+    ("half-free", "an update that stopped halfway, to the block at 0x000086b0 (144 bytes)"),
+    ("unlisted", "an allocation or a free that stopped halfway"),
+    ("still-listed", "an allocation that left the block on its list"),
+    ("lost-page", "a page that was lost or wiped"),
+    ("header", "a stray write"),
+    ("truncate", "a snapshot that was cut short"),
+  )
+  with_tool(() => {
+    expect run_command("sample -o a -d {kind}").exit_code == 0
+    expect run_command("examine a").stdout.contains("likely culprit: {words}\n")
+  })
+}
