@@ -14,3 +14,18 @@
    same in the copy.
 5. The repaired copy is an undamaged heap.
 6. No snapshot, however mangled, crashes the examiner or takes it more than near-linear time.
+
+## Other rules
+- A doubtful span has one finding, which names only the first damage in it.
+- The header is always classified as the header. It has at most three findings: its signature, its
+  size and its roots.
+- Any file of 256 bytes or more is examined, even with no signature and no sound block.
+- The snapshot's last byte only counts as an end of the heap if the header's size agrees.
+- The copy of a snapshot that was cut short or added to is a heap of the snapshot's size, padded
+  with zeros to a multiple of 16.
+- A link that leads into a doubtful span, or past a cut, isn't held against its block.
+- One link alone isn't enough to doubt a used block of another list's size, or a run of two or more
+  free blocks that it leaps over. Unless its target links back, only its own block is doubted.
+- A fenced block from an earlier repair isn't a finding, and nor are two free blocks side by side.
+- The copy is written before the report, whole or not at all, and replaces any file of its name.
+- A heap that doesn't fit in memory ends the run with exit code 102.
