@@ -23,7 +23,8 @@
 - The snapshot's last byte only counts as an end of the heap if the header's size agrees.
 - The copy of a snapshot that was cut short or added to is a heap of the snapshot's size, padded
   with zeros to a multiple of 16.
-- A link that leads into a doubtful span, or past a cut, isn't held against its block.
+- A link that leads into a doubtful span, or past a cut, isn't held against its block, unless it
+  runs against the list's order, or leaps over a free block and has no link back.
 - One link alone isn't enough to doubt a used block of another list's size, or a run of two or more
   free blocks that it leaps over. Unless its target links back, only its own block is doubted.
 - A fenced block from an earlier repair isn't a finding, and nor are two free blocks side by side.

@@ -80,12 +80,14 @@ fn findings_for(take suspects: List<Suspect>, layout: Layout) -> List<Finding> {
 
 type Walk { heap: [u8], layout: read Layout, list: ListNumber, suspects: List<Suspect> }
 
-// Where a link leads, if it isn't to the node that the tags put next.
-type Detour =
-  | later_node(position: Size)  // farther along the same ring
-  | used_block(Block)           // one that lies before the next node
-  | lost_block                  // in a doubtful span, or a part of the heap that was cut off
-  | nowhere
+// Where a link leads, if it isn't to the node that the tags put next. On the way it passes over
+// that many of the ring's free blocks.
+data Detour { to: Size, target: Target, passed: Size }
+
+type Target =
+  | later_node  // farther along the same ring
+  | used_block(Block)
+  | lost_block  // in a doubtful span, or a part of the heap that was cut off
 
 // Follows one side's links around a ring whose nodes are in that side's order. A node is confirmed
 // once one of its links leads somewhere plausible that links back.
@@ -96,69 +98,82 @@ fn Walk.follow(edit self, edit ring: [Node], side: Side) {
     if holder.link(side) == u64(expected.at) {
       if expected.link(side.opposite()) == u64(holder.at) { ring[position].is_confirmed = true }
       position += 1
-      continue
+    } else if @returned_detour(holder.at, ring[position + 1..], side) is some(detour) {
+      ring[position].is_confirmed = true
+      @believe(detour, ring[position + 1..])
+      position += 1 + detour.passed
+    } else {
+      position += 1 + @weigh_lone_link(holder, ring[position + 1..], side)
     }
-
-    var resume = position + 1, is_excused = false
-    is_returned = @is_returned(holder, side)
-    match @detour(ring, position, side) {
-      // A removal that stopped halfway passes over one node, and has no link back yet.
-      :later_node(later) if is_returned or later == position + 2 => {
-        for node in ring[position + 1..later] { @suspect(node.at, :unlisted) }
-        (resume, is_excused) = (later, is_returned)
-      }
-      :used_block(block) if is_returned or header.list_for(block) == @list => {
-        @suspect(block.start, :still_listed)
-        is_excused = is_returned or expected.link(side.opposite()) == u64(block.start)
-      }
-      :lost_block => is_excused = true
-      :later_node(_) | :used_block(_) | :nowhere => {}
-    }
-
-    if not is_excused {
-      @suspect(holder.at, :bad_link(side, holder.link(side), expected.at))
-    }
-
-    if is_excused and is_returned { ring[position].is_confirmed = true }
-    position = resume
   }
+}
+
+// Judges a link that strays from the ring, and that nothing links back to. `ahead` has the rest of
+// the ring. Returns how many of its nodes the list is taken to pass over.
+fn Walk.weigh_lone_link(edit self, holder: Node, ahead: [Node], side: Side) -> Size {
+  var passed: Size = 0, is_excused = false
+  if @detour(holder.at, ahead, side) is some(detour) and @is_credible_alone(detour) {
+    @believe(detour, ahead)
+    passed = detour.passed
+    is_excused = passed == 0
+      and (detour.target is :lost_block or ahead[0].link(side.opposite()) == u64(detour.to))
+  }
+
+  if not is_excused {
+    @suspect(holder.at, :bad_link(side, holder.link(side), ahead[0].at))
+  }
+
+  passed
+}
+
+// A removal that stopped halfway passes over one node, and has no link back yet.
+fn Walk.is_credible_alone(self, detour: Detour) -> Bool {
+  if detour.target is :used_block(block) and header.list_for(block) != @list { return false }
+  detour.passed <= 1
+}
+
+// Suspects the blocks whose tags are wrong if the list really goes this way.
+fn Walk.believe(edit self, detour: Detour, ahead: [Node]) {
+  for node in ahead[..detour.passed] { @suspect(node.at, :unlisted) }
+  if detour.target is :used_block(_) { @suspect(detour.to, :still_listed) }
 }
 
 fn Walk.suspect(edit self, at: Size, problem: Problem) { @suspects.push(Suspect { at, problem }) }
 
-// Says whether the bytes that a link leads to hold a link back, whatever their tags say.
-fn Walk.is_returned(self, holder: Node, side: Side) -> Bool {
-  target = offset_in(holder.link(side)) else return false
-  @heap.le64(link_field(target, side.opposite())) == u64(holder.at)
+// Returns the detour if the bytes that it leads to hold a link back, whatever their tags say.
+fn Walk.returned_detour(self, from: Size, ahead: [Node], side: Side) -> Detour? {
+  detour = try @detour(from, ahead, side)
+  if @heap.le64(link_field(detour.to, side.opposite())) == u64(from) { detour } else { none }
+}
+
+// Returns none if the list can't go on where the link of the node at `from` leads.
+fn Walk.detour(self, from: Size, ahead: [Node], side: Side) -> Detour? {
+  to = try offset_in(try @heap.le64(link_field(from, side)))
+  last = ahead.size - 1
+  if to == ahead[last].at { return Detour { to, target: :later_node, passed: last } }
+  if to < header_size or (from >= header_size and not comes_before(from, to, side)) { return none }
+
+  passed = ahead[..last].partition_point(node => comes_before(node.at, to, side))
+  target = if ahead[passed].at == to { Target.later_node } else { try @stray_target(to) }
+  Detour { to, target, passed }
+}
+
+// Says what's at an offset where the ring has no node, or returns none if no node could be there.
+fn Walk.stray_target(self, at: Size) -> Target? {
+  if at >= @heap.size {
+    was_cut_off = header.declared_size(@heap) is some(size) and at < size
+    return if was_cut_off { :lost_block } else { none }
+  }
+
+  span = @layout.span(@layout.find(at))
+  if span.kind is :doubtful { return :lost_block }
+  block = try span.block()
+  if block.start == at and block.state is :used { :used_block(block) } else { none }
 }
 
 // Returns none if no node of any heap could be where the link leads.
 fn offset_in(link: u64) -> Size? {
   if link < max_heap_size and link % grain == 0 { Int(link) } else { none }
-}
-
-fn Walk.detour(self, ring: [Node], position: Size, side: Side) -> Detour {
-  target = offset_in(ring[position].link(side)) else return :nowhere
-  last = ring.size - 1
-  if target == ring[last].at { return :later_node(last) }
-  if target < header_size { return :nowhere }
-  if position > 0 and not comes_before(ring[position].at, target, side) { return :nowhere }
-
-  passed = ring[position + 1..last].partition_point(node => comes_before(node.at, target, side))
-  if passed > 0 {
-    later = position + 1 + passed
-    return if ring[later].at == target { :later_node(later) } else { :nowhere }
-  }
-
-  if target >= @heap.size {
-    was_cut_off = header.declared_size(@heap) is some(size) and target < size
-    return if was_cut_off { :lost_block } else { :nowhere }
-  }
-
-  span = @layout.span(@layout.find(target))
-  if span.kind is :doubtful { return :lost_block }
-  block = span.block() else return :nowhere
-  if block.start == target and block.state is :used { :used_block(block) } else { :nowhere }
 }
 
 fn comes_before(first: Size, second: Size, side: Side) -> Bool {

@@ -104,3 +104,32 @@ test "all the bad roots make one finding" {
   expect check(heap, chains.survey(heap, 3).layout)
     == [Finding { start: 32, end: 80, problem: :bad_roots(3) }]
 }
+
+test "blocks that the list passes over are unlisted, wherever it then leads" {
+  var to_lost = heap_of("ffffu"), to_used = heap_of("ffffu")
+  header.join(edit to_lost, cell(0), cell(3))
+  smash_head(edit to_lost, 3)
+  expect problems(to_lost) == [(cell(1), :unlisted), (cell(2), :unlisted)]
+  header.join(edit to_used, cell(0), cell(3))
+  add_stale(edit to_used, 3, "u")
+  header.join(edit to_used, cell(3), root)
+  expect problems(to_used) == [(cell(1), :unlisted), (cell(2), :unlisted), (cell(3), :still_listed)]
+}
+
+test "a lone link to a doubtful span or a used block is bad if it passes over a free block" {
+  var heap = heap_of("fffuu")
+  is_lost = each(true, false)
+  if is_lost { smash_head(edit heap, 3) }
+  set_link(edit heap, cell(0), :next, u64(cell(3)))
+  expect problems(heap) == [(cell(0), :bad_link(:next, u64(cell(3)), cell(1)))]
+
+  // If it passes over just one, it's believed as well.
+  header.join(edit heap, cell(0), cell(1))
+  set_link(edit heap, cell(1), :next, u64(cell(3)))
+  var expected: List<(Size, Problem)> = [
+    (cell(1), :bad_link(:next, u64(cell(3)), cell(2))),
+    (cell(2), :unlisted),
+  ]
+  if not is_lost { expected.push((cell(3), :still_listed)) }
+  expect problems(heap) == expected
+}
