@@ -27,6 +27,7 @@
   runs against the list's order, or leaps over a free block and has no link back.
 - One link alone isn't enough to doubt a used block of another list's size, or a run of two or more
   free blocks that it leaps over. Unless its target links back, only its own block is doubted.
+- A list is followed through used blocks and doubtful spans only while each step links back.
 - A fenced block from an earlier repair isn't a finding, and nor are two free blocks side by side.
 - The copy is written before the report, whole or not at all, and replaces any file of its name.
 - A heap that doesn't fit in memory ends the run with exit code 102.

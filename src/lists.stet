@@ -2,7 +2,7 @@
 //
 // The lists are in address order, so the tags alone say where every link should lead. We follow
 // each list forward and then backward. A bad link can't send us astray or around a loop, since we
-// go on from the next block that the tags call free.
+// only take one that leads onward, and then go on from the next block that the tags call free.
 import ./blocks { Block, grain, header_size, max_heap_size }
 import ./findings { Finding, Problem }
 import ./header { ListNumber, Side, link_field, list_count }
@@ -100,16 +100,29 @@ fn Walk.follow(edit self, edit ring: [Node], side: Side) {
       position += 1
     } else if @returned_detour(holder.at, ring[position + 1..], side) is some(detour) {
       ring[position].is_confirmed = true
-      @believe(detour, ring[position + 1..])
-      position += 1 + detour.passed
+      position += 1 + @go_along(detour, ring[position + 1..], side)
     } else {
       position += 1 + @weigh_lone_link(holder, ring[position + 1..], side)
     }
   }
 }
 
-// Judges a link that strays from the ring, and that nothing links back to. `ahead` has the rest of
-// the ring. Returns how many of its nodes the list is taken to pass over.
+// Follows the list off the ring, through used and lost blocks, for as long as each links back.
+// `ahead` has the rest of the ring. Returns how many of its nodes the list passes over.
+//
+// A block links back to just one other, so no two of these trips go through the same one.
+fn Walk.go_along(edit self, first: Detour, ahead: [Node], side: Side) -> Size {
+  var detour = first, passed: Size = 0
+  loop {
+    @believe(detour, ahead[passed..])
+    passed += detour.passed
+    if detour.target is :later_node { return passed }
+    detour = @returned_detour(detour.to, ahead[passed..], side) else return passed
+  }
+}
+
+// Judges a link that strays from the ring, and that nothing links back to. Returns how many of the
+// nodes ahead the list is taken to pass over.
 fn Walk.weigh_lone_link(edit self, holder: Node, ahead: [Node], side: Side) -> Size {
   var passed: Size = 0, is_excused = false
   if @detour(holder.at, ahead, side) is some(detour) and @is_credible_alone(detour) {

@@ -133,3 +133,21 @@ test "a lone link to a doubtful span or a used block is bad if it passes over a 
   if not is_lost { expected.push((cell(3), :still_listed)) }
   expect problems(heap) == expected
 }
+
+test "a list is followed through used blocks for as long as they link back" {
+  var heap = heap_of("fffffu")
+  add_stale(edit heap, 1, "uuu")
+  expect problems(heap) == [1, 2, 3].map(number => (cell(number), Problem.still_listed))
+
+  // What's in a used block is the program's data, unless its target agrees that it's a link.
+  set_link(edit heap, cell(3), :next, u64(cell(5)))
+  expect not problems(heap).any(problem => problem.0 == cell(5))
+}
+
+test "a list is followed through doubtful spans for as long as they link back" {
+  var heap = heap_of("ffffuu")
+  header.join(edit heap, cell(0), cell(3))
+  for number in [0, 3] { smash_head(edit heap, number) }
+  expect check(heap, chains.survey(heap, 2).layout).map(finding => (finding.start, finding.problem))
+    == [(cell(1), :unlisted), (cell(2), :unlisted)]
+}

@@ -37,14 +37,14 @@ def examine_and_repair(options=""):
 
 
 def examine_forged(blocks, link=None, options=""):
-    """Writes the tags of (start, size, state) blocks, and sets both links of each to link(start)."""
+    """Writes the tags of (start, size, state) blocks, and sets the links of each to link(start)."""
     words = array("Q", bytes(SIZE))
     words[0], words[1] = int.from_bytes(b"HEAPSNP1", "little"), SIZE
     for start, size, state in blocks:
         seal = ((start * 0x9E3779B97F4A7C15 ^ (size | state)) * 0xD6E8FEB86659FD93) % 2**64 >> 40
         words[start // 8] = words[(start + size) // 8 - 1] = seal << 40 | size | state
         if link:
-            words[start // 8 + 1] = words[start // 8 + 2] = link(start)
+            words[start // 8 + 1], words[start // 8 + 2] = link(start)
     with open("damaged", "wb") as file:
         words.tofile(file)
     return examine_and_repair(options)
@@ -73,6 +73,18 @@ crossing = ((at, SIZE // 2, USED) for at in range(272, SIZE // 2, 16))
 assert spans(examine_forged(crossing, options="--min-chain 1"), "used") == 0
 
 # Every link loops back to its own block, or else leaps to the last block.
-for link in [lambda start: start, lambda start: SIZE - 32]:
+for link in [lambda start: (start, start), lambda start: (SIZE - 32, SIZE - 32)]:
     all_free = ((at, 32, FREE) for at in range(256, SIZE, 32))
     assert spans(examine_forged(all_free, link), "free") == 0
+
+
+# A list runs through every used block, and each free block between them has a lone link into it.
+# Only the first free block is linked back to.
+def run_of_used(start):
+    if start % 64 == 0:
+        return start + 32, 0
+    return start + 64, max(start - 64, 256)
+
+
+by_turns = ((at, 32, USED if at % 64 else FREE) for at in range(256, SIZE, 32))
+assert spans(examine_forged(by_turns, run_of_used), "used") == 0
