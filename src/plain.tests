@@ -34,6 +34,11 @@ fn chain_from(heap: [u8], start: Int) -> List<PlainBlock> {
   chain
 }
 
+fn fits(block: PlainBlock, list: Int) -> Bool {
+  size = block.end - block.start
+  size >= 32 << list and (size < 64 << list or list == 14)
+}
+
 // Returns the blocks of a heap, or none if anything about it breaks the format.
 pub fn parse(heap: [u8]) -> List<PlainBlock>? {
   all = chain_from(heap, 256)
@@ -44,9 +49,7 @@ pub fn parse(heap: [u8]) -> List<PlainBlock>? {
     root = 16 + 16 * list
     var nodes: List<Int> = [root]
     for block in all {
-      size = block.end - block.start
-      fits = size >= 32 << list and (size < 64 << list or list == 14)
-      if block.state == free and fits { nodes.push(block.start) }
+      if block.state == free and fits(block, list) { nodes.push(block.start) }
     }
 
     for i, node in nodes {
@@ -101,4 +104,79 @@ pub fn trusted(heap: [u8], min_length: Int) -> List<PlainBlock> {
   }
 
   sound.sorted_by(block => block.start)
+}
+
+// What the free lists say about the trusted blocks, and about the roots.
+data Hearing { doubted: Set<Int> = Set(), linked_back_to: Set<Int> = Set() }
+
+// Returns where a node's link leads, or -1. A direction is 1 for next, and -1 for previous.
+fn link(heap: [u8], node: Int, direction: Int) -> Int {
+  if not 0 <= node <= heap.size { return -1 }
+  field = node + (if node < 256 { 0 } else { 8 }) + (if direction == 1 { 0 } else { 8 })
+  value = heap.le64(field) else return -1
+  if value <= 1 << 40 { Int(value) } else { -1 }
+}
+
+// Says whether a block could have been here, in a doubtful span or past a cut.
+fn is_lost(heap: [u8], blocks: [PlainBlock], at: Int) -> Bool {
+  declared = word(heap, 8)
+  is_in_heap = at < heap.size or (declared % 16 == 0 and at < declared <= 1 << 40)
+  at >= 256 and at % 16 == 0 and is_in_heap and not blocks.any(b => b.start <= at < b.end)
+}
+
+// Goes once around a list in one direction, a link at a time.
+fn Hearing.go_around(edit self, heap: [u8], blocks: [PlainBlock], list: Int, direction: Int) {
+  root = 16 + 16 * list
+  members = blocks
+    .filter(block => block.state == free and fits(block, list))
+    .map(block => block.start)
+    .sorted_by(start => start * direction)
+
+  var at = root
+  loop {
+    ahead = members.filter(member => at == root or (member - at) * direction > 0)
+    expected = ahead.first() else root
+    to = link(heap, at, direction)
+    passed = ahead.filter(member => to == root or (to - member) * direction > 0)
+    in_use = blocks.first_where(block => block.start == to and block.state == used)
+    is_onward = at == root or (to - at) * direction > 0
+    is_possible = to == root
+      or (is_onward and (members.has(to) or in_use is not none or is_lost(heap, blocks, to)))
+    is_mutual = is_possible and link(heap, to, -direction) == at
+
+    // Off the ring, only a mutual link counts for anything.
+    is_on_ring = at == root or members.has(at)
+    is_believed = is_mutual
+      or (is_on_ring and is_possible and passed.size < 2 and (in_use.map(b => fits(b, list)) else true))
+    is_harmless = is_believed
+      and passed.is_empty()
+      and (in_use is none or link(heap, expected, -direction) == to)
+
+    if is_mutual { @linked_back_to.add(at) }
+    if is_on_ring and not is_mutual and not is_harmless { @doubted.add(at) }
+    if is_believed { @doubted.extend(passed) }
+    if is_believed and in_use is not none { @doubted.add(to) }
+
+    at = if is_mutual { to } else { ahead.get(if is_believed { passed.size } else { 0 }) else root }
+    if at == root { return }
+  }
+}
+
+pub data Verdict { sound: List<PlainBlock>, bad_roots: Int }
+
+// Returns what's left of the trusted blocks once the free lists have had their say.
+pub fn verdict(heap: [u8], min_length: Int) -> Verdict {
+  blocks = trusted(heap, min_length)
+  var hearing = Hearing {}
+  for list in 0..15 {
+    for direction in [1, -1] { hearing.go_around(heap, blocks, list, direction) }
+  }
+
+  Verdict {
+    sound: blocks.filter(block => {
+      not hearing.doubted.has(block.start)
+        and (block.state != free or hearing.linked_back_to.has(block.start))
+    }),
+    bad_roots: hearing.doubted.count(node => node < 256),
+  }
 }

@@ -32,6 +32,10 @@ fn check_rules(heap: [u8], min_length: Int) -> List<PlainBlock> {
   expect result.findings.is_empty() == is_undamaged
   expect (fixed == heap) == is_undamaged
   expect sound_blocks(chains.survey(heap, min_length).layout) == plain.trusted(heap, min_length)
+  verdict = plain.verdict(heap, min_length)
+  expect sound_blocks(result.layout) == verdict.sound
+  expect result.findings.sum(finding => if finding.problem is :bad_roots(n) { n } else { 0 })
+    == verdict.bad_roots
 
   // The copy is a heap, with one block for each span.
   copied = plain.parse(fixed) else panic("the copy is damaged")
@@ -145,4 +149,35 @@ test "the rules hold for forged heaps" (seed: Int, forgeries: Forgeries, is_cut:
 fn links_back(heap: [u8], link: Int, back_link: Int, block: Int) -> Bool {
   node = Int.of(heap.load_le64(link)) else return false
   node < heap.size and heap.le64(node + back_link + if node < 256 { 0 } else { 8 }) == u64(block)
+}
+
+// Forgeries seldom hit the same list twice, so these heaps are small, and all the harm is to one.
+test "the rules hold for tangled lists" (seed: Int) {
+  var rng = random.new(seed)
+  for _ in 0..10 { _ = check_rules(tangled_heap(edit rng), 1) }
+}
+
+fn tangled_heap(edit rng: Rng) -> List<u8> {
+  var drawing = "", nodes: List<Size> = [header.root(1)]
+  for _ in 0..7 {
+    nodes.push(cell(drawing.size))
+    drawing.add(["f", "f", "f", "f", "u", "u", "u-", "f-"][rng.below(8)])
+  }
+
+  // A whole list runs through some of the blocks, whatever their tags say.
+  var heap = heap_of(drawing), last = nodes[0]
+  for node in nodes[1..] + [nodes[0]] {
+    if rng.below(3) == 0 { continue }
+    header.join(edit heap, last, node)
+    last = node
+  }
+
+  for _ in 0..rng.below(4) {
+    field = header.link_field(nodes[rng.below(8)], Side.all[rng.below(2)])
+    heap.store_le64(field, u64(nodes[rng.below(8)]))
+  }
+
+  for _ in 0..rng.below(3) { heap.store_le64(nodes[rng.between(1, 7)], 0) }
+  if rng.below(4) == 0 { heap.truncate(nodes[rng.between(4, 7)] + 8 * rng.below(5)) }
+  heap
 }
