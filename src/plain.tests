@@ -6,6 +6,8 @@ pub const used = 1
 pub const free = 2
 pub const fenced = 3
 
+pub fn overlaps(a: PlainBlock, b: PlainBlock) -> Bool { a.start < b.end and b.start < a.end }
+
 fn word(heap: [u8], at: Int) -> u64 { heap.le64(at) else 0 }
 fn size_in(tag: u64) -> Int { Int(tag % (1 << 40)) / 16 * 16 }
 
@@ -15,8 +17,14 @@ fn block_for(tag: u64, start: Int) -> PlainBlock? {
     return none
   }
 
-  hash = ((u64(start) *% 0x9e3779b97f4a7c15) ^ u64(size + state)) *% 0xd6e8feb86659fd93
-  if hash >> 40 == tag >> 40 { PlainBlock { start, end: start + size, state } } else { none }
+  block = PlainBlock { start, end: start + size, state }
+  if tag_of(block) == tag { block } else { none }
+}
+
+pub fn tag_of(block: PlainBlock) -> u64 {
+  low = u64(block.end - block.start + block.state)
+  hash = ((u64(block.start) *% 0x9e3779b97f4a7c15) ^ low) *% 0xd6e8feb86659fd93
+  ((hash >> 40) << 40) + low
 }
 
 fn whole_block(heap: [u8], start: Int) -> PlainBlock? {
@@ -24,7 +32,7 @@ fn whole_block(heap: [u8], start: Int) -> PlainBlock? {
   if word(heap, block.end - 8) == word(heap, start) { block } else { none }
 }
 
-fn chain_from(heap: [u8], start: Int) -> List<PlainBlock> {
+pub fn chain_from(heap: [u8], start: Int) -> List<PlainBlock> {
   var chain = List<PlainBlock>(), at = start
   while whole_block(heap, at) is some(block) {
     chain.push(block)
@@ -34,9 +42,10 @@ fn chain_from(heap: [u8], start: Int) -> List<PlainBlock> {
   chain
 }
 
-fn fits(block: PlainBlock, list: Int) -> Bool {
-  size = block.end - block.start
-  size >= 32 << list and (size < 64 << list or list == 14)
+pub fn list_of(block: PlainBlock) -> Int {
+  var list = 0
+  while list < 14 and block.end - block.start >= 64 << list { list += 1 }
+  list
 }
 
 // Returns the blocks of a heap, or none if anything about it breaks the format.
@@ -49,7 +58,7 @@ pub fn parse(heap: [u8]) -> List<PlainBlock>? {
     root = 16 + 16 * list
     var nodes: List<Int> = [root]
     for block in all {
-      if block.state == free and fits(block, list) { nodes.push(block.start) }
+      if block.state == free and list_of(block) == list { nodes.push(block.start) }
     }
 
     for i, node in nodes {
@@ -128,7 +137,7 @@ fn is_lost(heap: [u8], blocks: [PlainBlock], at: Int) -> Bool {
 fn Hearing.go_around(edit self, heap: [u8], blocks: [PlainBlock], list: Int, direction: Int) {
   root = 16 + 16 * list
   members = blocks
-    .filter(block => block.state == free and fits(block, list))
+    .filter(block => block.state == free and list_of(block) == list)
     .map(block => block.start)
     .sorted_by(start => start * direction)
 
@@ -147,7 +156,10 @@ fn Hearing.go_around(edit self, heap: [u8], blocks: [PlainBlock], list: Int, dir
     // Off the ring, only a mutual link counts for anything.
     is_on_ring = at == root or members.has(at)
     is_believed = is_mutual
-      or (is_on_ring and is_possible and passed.size < 2 and (in_use.map(b => fits(b, list)) else true))
+      or (is_on_ring
+        and is_possible
+        and passed.size < 2
+        and (in_use.map(b => list_of(b) == list) else true))
     is_harmless = is_believed
       and passed.is_empty()
       and (in_use is none or link(heap, expected, -direction) == to)
@@ -157,7 +169,12 @@ fn Hearing.go_around(edit self, heap: [u8], blocks: [PlainBlock], list: Int, dir
     if is_believed { @doubted.extend(passed) }
     if is_believed and in_use is not none { @doubted.add(to) }
 
-    at = if is_mutual { to } else { ahead.get(if is_believed { passed.size } else { 0 }) else root }
+    at = if is_mutual {
+      to
+    } else {
+      ahead.get(if is_believed { passed.size } else { 0 }) else root
+    }
+
     if at == root { return }
   }
 }

@@ -1,14 +1,15 @@
 // Tries the rules in NOTES.md on heaps that are damaged at random, and on heaps that are forged.
 import random { Rng }
+import ./allocator
 import ./blocks { Block, State }
 import ./chains
 import ./damage { Damage }
 import ./examiner { examine }
 import ./header { Side }
 import ./layout { Layout }
-import ./plain { PlainBlock }
+import ./plain { PlainBlock, overlaps }
 import ./repair { repair }
-import ./sample
+import ./sample { Sample }
 import ./sketch { cell, heap_of }
 
 fn as_plain(block: Block) -> PlainBlock {
@@ -84,6 +85,72 @@ test "what's salvaged from a damaged sample was really there" (seed: Int, damage
     if run.all(block => has_its_tags(made.heap, block)) {
       expect run.all(block => block.state is :free or sound.has(as_plain(block)))
     }
+  }
+}
+
+test "an allocator's heap is undamaged, whatever it has left lying about" (seed: Int, steps: u8) {
+  var rng = random.new(seed)
+  aged = allocator.aged(4096, 2 * Int(steps), edit rng)
+  for min_length in [1, 3] { expect check_rules(aged.heap, min_length) == aged.blocks }
+}
+
+test "an allocator that stops at any write doesn't harm the other used blocks" (seed: Int) {
+  var rng = random.new(seed), after = allocator.aged(3072, 200, edit rng)
+  for _ in 0..4 {
+    before = copy after
+    after.step(edit rng)
+    bystanders =
+      before.blocks.filter(block => block.state == plain.used and after.blocks.has(block))
+    var littered = copy before.heap, wiped = before.wiped_heap()
+    for write in after.writes {
+      littered.store_le64(write.at, write.word)
+      wiped.store_le64(write.at, write.word)
+
+      // Old tags and links beside the half-written ones may cast doubt on a bystander, but that's
+      // all that they can do. Without them, every bystander is sound.
+      for block in check_rules(littered, 3) {
+        expect bystanders.all(other => other == block or not overlaps(other, block))
+      }
+
+      sound = check_rules(wiped, 3)
+      expect bystanders.all(block => sound.has(block))
+    }
+  }
+}
+
+fn from_plain(block: PlainBlock) -> Block {
+  Block { start: block.start, end: block.end, state: State.all[block.state - 1] }
+}
+
+fn has_a_tag(heap: [u8], block: PlainBlock) -> Bool {
+  [block.start, block.end - 8].any(at => heap.le64(at) == plain.tag_of(block))
+}
+
+test "no live data is offered as free from an allocator's damaged heap" (
+  seed: Int,
+  damages: Damages,
+) {
+  var rng = random.new(seed)
+  aged = allocator.aged(6144, 400, edit rng)
+  var made = Sample { heap: aged.heap, blocks: aged.blocks.map(from_plain) }
+
+  // The large blocks hold the stale chains, and it takes the loss of both tags to expose one.
+  for block in made.blocks {
+    if block.size() < 256 { continue }
+    for at in [block.start, block.foot()] {
+      if rng.below(3) == 0 { made.heap.store_le64(at, 0) }
+    }
+  }
+
+  _ = damage.inflict(edit made, damages, 1, edit rng) catch damage.NoVictim { return }
+  for block in check_rules(made.heap, 3) {
+    under = aged.blocks.filter(real => overlaps(real, block))
+    expect block.state != plain.free or under.all(real => real.state == plain.free)
+
+    // A stale block only passes for a real one where the real ones have lost both their tags.
+    expect under.all(
+      real => (real.start, real.end) == (block.start, block.end) or not has_a_tag(made.heap, real)
+    )
   }
 }
 
