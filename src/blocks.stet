@@ -28,7 +28,7 @@ pub table State | code: u64 | min_size: Int {
 
 pub data Block { start: Size, end: Size, state: State } where is_possible(start, end, state)
 
-fn is_possible(start: Int, end: Int, state: State) -> Bool {
+pub fn is_possible(start: Int, end: Int, state: State) -> Bool {
   header_size <= start < end <= max_heap_size
     and start % grain == 0
     and end % grain == 0

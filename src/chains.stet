@@ -7,7 +7,7 @@
 // At most one block starts or ends at any offset, so no two chains share a block. That's what keeps
 // the work linear, however many chains there are and however they overlap.
 import parallel
-import ./blocks { Block, grain, header_size }
+import ./blocks { Block, grain, header_size, max_heap_size }
 import ./header
 import ./layout { Layout }
 import ./prefix_max { PrefixMax }
@@ -27,7 +27,9 @@ pub const default_min_length = 3
 pub data Survey { layout: Layout, forward: Chain, backward: Chain }
 
 pub fn survey(heap: [u8], min_length: MinLength) -> Survey {
-  require heap.size >= header_size
+  require header_size <= heap.size <= max_heap_size
+  claim never panics
+  claim terminates
   claim result.layout.size() == heap.size, result.layout.is_borne_out_by(heap)
 
   last_boundary = heap.size / grain * grain
@@ -133,6 +135,8 @@ fn without_stale(chains: [Chain]) -> List<Chain> {
 // A block is sound if it's beyond the reach of every other chain, and everything else is doubtful.
 // The chains have to be in order of their starts, and of their ends.
 fn classify(heap: [u8], chains: [Chain]) -> Layout {
+  proved require header_size <= heap.size <= max_heap_size
+  claim never panics
   claim result.size() == heap.size, result.is_borne_out_by(heap)
 
   // ceilings[i] is the lowest offset that any chain after chain i reaches.
@@ -141,8 +145,13 @@ fn classify(heap: [u8], chains: [Chain]) -> Layout {
 
   var layout = Layout.new(), floor: Size = header_size
   for i, chain in chains {
+    invariant layout.size() <= floor
+
     var at = chain.start
-    while blocks.starting_at(heap, at) is some(block) and block.end <= ceilings[i] {
+    limit = min(chain.reach_end, ceilings[i])
+    while blocks.starting_at(heap, at) is some(block) and block.end <= limit {
+      invariant layout.size() <= max(floor, min(at, limit))
+
       if block.start >= floor {
         layout.extend_to(block.start, :doubtful)
         layout.extend_to(block.end, :sound(block.state))

@@ -11,6 +11,8 @@ pub const page_size = 4096
 // This takes time in proportion to the span's size, plus at most a page.
 pub fn diagnose(heap: [u8], start: Size, end: Size) -> Problem {
   require blocks.header_size <= start < end <= heap.size
+  claim never panics
+  claim terminates
 
   if header.declared_size(heap) == start { return :beyond_heap }
   if blocks.starting_at(heap, start) is not none { return :overlap }

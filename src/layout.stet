@@ -1,6 +1,6 @@
 // A layout says what each byte of a snapshot is. It only stores where each span ends, since the
 // next one starts there, so it has no way to skip a byte or to count one twice.
-import ./blocks { Block, State, grain, header_size }
+import ./blocks { Block, State, grain, header_size, max_heap_size }
 
 pub type Kind = header | sound(State) | doubtful
 
@@ -20,6 +20,16 @@ pub type Layout { ends: List<Size>, kinds: List<Kind> }
 
   // Only the last span can end off the grain, as it does if a snapshot was cut short.
   claim every i in 0..@ends.size - 1 { @ends[i] % grain == 0 }
+  claim every i in 1..@ends.size { can_follow_header(@ends[i - 1], @ends[i], @kinds[i]) }
+
+// There's only one header, and a span is only called sound if a block could be there.
+pub spec fn can_follow_header(start: Size, end: Size, kind: Kind) -> Bool {
+  match kind {
+    :header => false
+    :sound(state) => blocks.is_possible(start, end, state)
+    :doubtful => end <= max_heap_size
+  }
+}
 
 // Returns a layout of just the header.
 pub fn Layout.new() -> Layout { Layout { ends: [header_size], kinds: [:header] } }
@@ -55,6 +65,7 @@ pub fn Layout.find(self, offset: Size) -> Size {
 // Classifies all the bytes up to `end` that haven't been yet, if there are any, as one span.
 pub fn Layout.extend_to(edit self, end: Size, kind: Kind) {
   require end >= @size(), @size() % grain == 0
+  proved require end == @size() or can_follow_header(@size(), end, kind)
   claim @size() == end
 
   if end == @size() { return }

@@ -1,7 +1,14 @@
-test "each byte is in just the span that find gives" (steps: List<(u8, Kind)>) {
+test "each byte is in just the span that find gives" (steps: List<(u8, State?)>) {
   var layout = Layout.new(), kind_of_byte = List.filled(256, Kind.header)
-  for (size, kind) in steps {
-    kind_of_byte.grow_by(size % 4 * 16, kind)
+  for (grains, state) in steps {
+    size = Int(grains) % 4 * 16
+    kind = if state is some(sound) and size >= sound.min_size {
+      Kind.sound(sound)
+    } else {
+      :doubtful
+    }
+
+    kind_of_byte.grow_by(size, kind)
     layout.extend_to(kind_of_byte.size, kind)
   }
 
