@@ -48,14 +48,27 @@ pub fn Block.tag(self) -> u64 {
 pub fn Block.write_tags(self, edit heap: [u8]) {
   require @end <= heap.size
   claim has_tags(heap, self)
-  claim every at in 0..heap.size { @start <= at < @end or heap[at] == old heap[at] }
+  claim every at in 0..heap.size { @is_in_tag(at) or heap[at] == old heap[at] }
 
   heap.store_le64(@start, @tag())
   heap.store_le64(@foot(), @tag())
 }
 
+pub spec fn Block.is_in_tag(self, at: Int) -> Bool {
+  @start <= at < @start + tag_size or @end - tag_size <= at < @end
+}
+
 pub spec fn has_tags(heap: [u8], block: Block) -> Bool {
   heap.le64(block.start) == block.tag() and heap.le64(block.foot()) == block.tag()
+}
+
+pub proof fn tags_survive(before: [u8], after: [u8], block: Block) {
+  require before.size == after.size <= max_heap_size, has_tags(before, block)
+  require every at in 0..before.size {
+    if block.is_in_tag(at) { after[at] == before[at] }
+  }
+
+  claim has_tags(after, block)
 }
 
 fn seal(start: Size, fields: u64) -> u64 {

@@ -47,8 +47,16 @@ pub fn link_field(node: Size, side: Side) -> Size {
 
 // Makes two nodes neighbors on their list.
 pub fn join(edit heap: [u8], first: Size, second: Size) {
+  claim every at in 0..heap.size {
+    heap[at] == old heap[at] or is_in_field(first, :next, at) or is_in_field(second, :previous, at)
+  }
+
   heap.store_le64(link_field(first, :next), u64(second))
   heap.store_le64(link_field(second, :previous), u64(first))
+}
+
+pub spec fn is_in_field(node: Size, side: Side, at: Int) -> Bool {
+  link_field(node, side) <= at < link_field(node, side) + 8
 }
 
 // Writes the free lists from scratch, and then the header. It reads nothing from the heap.
@@ -72,10 +80,10 @@ pub fn Writer.add_free(edit self, edit heap: [u8], block: Block) {
 pub fn Writer.finish(self, edit heap: [u8]) {
   require heap.size >= header_size
 
-  // Beyond the header, it only writes in the first 24 bytes of each list's last block.
+  // Beyond the header, it only writes the next link of each list's last block.
   claim every at in header_size..heap.size {
     heap[at] == old heap[at]
-      or any node in @last_nodes { node <= at < node + 24 and node + 16 > header_size }
+      or any list in 0..list_count { is_in_field(@last_nodes[list], :next, at) }
   }
 
   heap[..size_field].copy_from(signature)

@@ -1,6 +1,7 @@
 // A layout says what each byte of a snapshot is. It only stores where each span ends, since the
 // next one starts there, so it has no way to skip a byte or to count one twice.
 import ./blocks { Block, State, grain, header_size, max_heap_size }
+import ./header { ListNumber }
 
 pub type Kind = header | sound(State) | doubtful
 
@@ -85,4 +86,40 @@ pub spec fn Layout.is_borne_out_by(self, heap: [u8]) -> Bool {
   every i in 0..@span_count() {
     if @span(i).block() is some(block) { blocks.has_tags(heap, block) }
   }
+}
+
+// Returns the block that a span becomes in the repaired copy.
+pub spec fn Layout.copied_block(self, index: Int) -> Block {
+  require 0 < index < @span_count()
+
+  span = @span(index)
+  span.block() else Block { start: span.start, end: span.end.round_up(grain), state: :fenced }
+}
+
+// Whether the heap's blocks are just the layout's spans, with the doubtful ones fenced off.
+pub spec fn Layout.is_tagged_in(self, heap: [u8]) -> Bool {
+  heap.size == @size().round_up(grain)
+    and every i in 1..@span_count() { blocks.has_tags(heap, @copied_block(i)) }
+}
+
+// Whether a span is a sound free block that belongs on this list.
+pub spec fn Layout.is_on(self, index: Int, list: ListNumber) -> Bool {
+  0 < index < @span_count()
+    and @span(index).kind is :sound(:free)
+    and header.list_for(@copied_block(index)) == list
+}
+
+// Returns the last span before this one that belongs on the list, or else the header, which is 0.
+pub spec fn Layout.listed_before(self, index: Int, list: ListNumber) -> Int {
+  claim result == 0 or (result < index and @is_on(result, list))
+  claim every i in result + 1..index { not @is_on(i, list) }
+
+  if index <= 1 { return 0 }
+  if @is_on(index - 1, list) { index - 1 } else { @listed_before(index - 1, list) }
+}
+
+// Returns the offset of that span's node, which is a block or the list's root.
+pub spec fn Layout.node_before(self, index: Int, list: ListNumber) -> Size {
+  last = @listed_before(index, list)
+  if last == 0 { header.root(list) } else { @span(last).start }
 }

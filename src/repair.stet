@@ -1,60 +1,107 @@
 // Turns a snapshot into an undamaged heap, going by its layout alone.
 import ./blocks { Block, grain, header_size }
-import ./header
+import ./header { list_count }
 import ./layout { Layout, Span }
 
 // Each doubtful span becomes one fenced block, which keeps all but its first and last 8 bytes. The
 // free lists are rebuilt from the sound free blocks. A snapshot that ends off the grain is padded.
 pub fn repair(edit heap: List<u8>, layout: Layout) {
   require heap.size == layout.size(), heap.size >= header_size
+  proved require layout.is_borne_out_by(heap)
+  claim never panics
+  claim terminates
 
-  // No byte of a sound block that's in use is changed, nor of one that was fenced off before.
-  claim every i in 0..layout.span_count() { is_kept(layout.span(i), old heap, heap) }
+  // Beyond the header, nothing changes but a new fence's tags and a sound free block's links.
+  claim every i in 1..layout.span_count() { is_kept(layout.span(i), old heap, heap) }
 
-  // Every doubtful span ends up fenced off.
-  claim every i in 0..layout.span_count() { is_fenced_if_doubtful(layout.span(i), heap) }
+  // Every doubtful span ends up fenced off, and every sound block keeps its tags.
+  claim layout.is_tagged_in(heap)
+
+  heap.grow_to(heap.size.round_up(grain), 0)
+  fence_off(edit heap, layout)
+  spec fenced = heap
+  relink(edit heap, layout)
+  prove every i in 1..layout.span_count() { blocks.has_tags(heap, layout.copied_block(i)) } by {
+    blocks.tags_survive(fenced, heap, layout.copied_block(i))
+  }
+}
+
+spec fn is_kept(span: Span, before: [u8], after: [u8]) -> Bool {
+  every at in span.start..span.end {
+    after[at] == before[at] or is_in_fence_tag(span, at) or is_in_link(span, at)
+  }
+}
+
+spec fn is_in_fence_tag(span: Span, at: Int) -> Bool {
+  span.kind is :doubtful
+    and (span.start <= at < span.start + 8
+      or span.end.round_up(grain) - 8 <= at < span.end.round_up(grain))
+}
+
+spec fn is_in_link(span: Span, at: Int) -> Bool {
+  span.kind is :sound(:free) and span.start + 8 <= at < span.start + 24
+}
+
+fn fence_off(edit heap: [u8], layout: Layout) {
+  proved require heap.size == layout.size().round_up(grain), layout.is_borne_out_by(heap)
+  claim never panics
+  claim layout.is_tagged_in(heap)
+  claim every i in 0..layout.span_count(), at in layout.span(i).start..layout.span(i).end {
+    heap[at] == old heap[at] or is_in_fence_tag(layout.span(i), at)
+  }
 
   spec before = heap
-  heap.grow_to(heap.size.round_up(grain), 0)
-  var writer = header.Writer.new()
-  for index in 0..layout.span_count() {
-    invariant heap.size == before.size.round_up(grain)
-    invariant every i in 0..layout.span_count() { is_kept(layout.span(i), before, heap) }
-    invariant every i in 0..index { is_fenced_if_doubtful(layout.span(i), heap) }
-    invariant every list in 0..header.list_count { is_safe_node(layout, writer.last_nodes[list]) }
+  for index in 1..layout.span_count() {
+    invariant every i in 1..layout.span_count() {
+      if i < index or layout.span(i).kind is :sound(_) {
+        blocks.has_tags(heap, layout.copied_block(i))
+      }
+    }
+
+    invariant every i in 0..layout.span_count(), at in layout.span(i).start..layout.span(i).end {
+      heap[at] == before[at] or is_in_fence_tag(layout.span(i), at)
+    }
 
     Span { start, end, kind } = layout.span(index)
-    match kind {
-      :doubtful => Block { start, end: end.round_up(grain), state: :fenced }.write_tags(edit heap)
-      :sound(:free) => writer.add_free(edit heap, Block { start, end, state: :free })
-      :header | :sound(:used) | :sound(:fenced) => {}
+    if kind is :doubtful {
+      spec unfenced = heap
+      Block { start, end: end.round_up(grain), state: :fenced }.write_tags(edit heap)
+      prove every i in 1..layout.span_count() {
+        if i != index and blocks.has_tags(unfenced, layout.copied_block(i)) {
+          blocks.has_tags(heap, layout.copied_block(i))
+        }
+      } by {
+        blocks.tags_survive(unfenced, heap, layout.copied_block(i))
+      }
+    }
+  }
+}
+
+fn relink(edit heap: [u8], layout: Layout) {
+  proved require heap.size == layout.size().round_up(grain)
+  claim never panics
+  claim every at in header_size..heap.size { heap[at] == old heap[at] or is_in_a_link(layout, at) }
+
+  spec before = heap
+  var writer = header.Writer.new()
+  for index in 1..layout.span_count() {
+    invariant every list in 0..list_count {
+      writer.last_nodes[list] == layout.node_before(index, list)
+    }
+
+    invariant every at in header_size..heap.size {
+      heap[at] == before[at] or is_in_a_link(layout, at)
+    }
+
+    Span { start, end, kind } = layout.span(index)
+    if kind is :sound(:free) {
+      writer.add_free(edit heap, Block { start, end, state: :free })
     }
   }
 
   writer.finish(edit heap)
 }
 
-spec fn is_kept(span: Span, before: [u8], after: [u8]) -> Bool {
-  if span.kind is :sound(:used) | :sound(:fenced) {
-    every at in span.start..span.end { after[at] == before[at] }
-  }
-}
-
-spec fn is_fenced_if_doubtful(span: Span, heap: [u8]) -> Bool {
-  if span.kind is :doubtful {
-    blocks.has_tags(heap, Block {
-      start: span.start,
-      end: span.end.round_up(grain),
-      state: :fenced,
-    })
-  }
-}
-
-// Whether a node's links lie in the header, or else touch nothing but a sound free block.
-spec fn is_safe_node(layout: Layout, node: Int) -> Bool {
-  node + 16 <= header_size
-    or (node >= header_size and every i in 0..layout.span_count() {
-      span = layout.span(i)
-      span.kind is :sound(:free) or span.end.round_up(grain) <= node or node + 24 <= span.start
-    })
+spec fn is_in_a_link(layout: Layout, at: Int) -> Bool {
+  any i in 1..layout.span_count() { is_in_link(layout.span(i), at) }
 }
