@@ -62,6 +62,25 @@ pub spec fn has_tags(heap: [u8], block: Block) -> Bool {
   heap.le64(block.start) == block.tag() and heap.le64(block.foot()) == block.tag()
 }
 
+// No block that has its tags is overlooked.
+pub proof fn tags_are_read(heap: [u8], block: Block) {
+  require heap.size <= max_heap_size, has_tags(heap, block)
+  claim starting_at(heap, block.start) == block
+
+  tag_is_decoded(block)
+}
+
+proof fn tag_is_decoded(block: Block) {
+  claim decode(block.tag(), block.start) == block
+
+  fields = u64(block.size()) | block.state.code
+  prove fields & size_mask == block.size() and fields & state_mask == block.state.code by bits
+  prove block.tag() & (size_mask | state_mask) == fields by bits
+  prove block.tag() & size_mask == block.size()
+    and block.tag() & state_mask == block.state.code by bits
+  prove block.tag() >> seal_shift == seal(block.start, fields) by bits
+}
+
 pub proof fn tags_survive(before: [u8], after: [u8], block: Block) {
   require before.size == after.size <= max_heap_size, has_tags(before, block)
   require every at in 0..before.size {

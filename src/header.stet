@@ -28,6 +28,10 @@ pub fn Side.opposite(self) -> Side {
   if self is :next { :previous } else { :next }
 }
 
+pub spec fn is_whole(heap: [u8]) -> Bool {
+  heap.starts_with(signature) and heap.le64(size_field) is some(size) and size == heap.size
+}
+
 // Returns the heap's size as the header gives it, unless no heap could have that size.
 pub fn declared_size(heap: [u8]) -> Size? {
   size = try heap.le64(size_field)
@@ -35,6 +39,9 @@ pub fn declared_size(heap: [u8]) -> Size? {
 }
 
 pub fn list_for(block: Block) -> ListNumber {
+  claim result == 0 or block.size() >= 32 << result
+  claim result == list_count - 1 or block.size() < 64 << result
+
   min(u64(block.size() / 64).bit_width(), list_count - 1)
 }
 
@@ -45,10 +52,36 @@ pub fn link_field(node: Size, side: Side) -> Size {
   if node < header_size { node + side.offset } else { node + tag_size + side.offset }
 }
 
+// Whether a root or a block could be at this offset, with its links inside the heap.
+pub spec fn is_node(heap: [u8], at: Int) -> Bool {
+  first_root <= at < max_heap_size
+    and at % grain == 0
+    and link_field(at, :previous) + 8 <= heap.size
+}
+
+pub spec fn link(heap: [u8], node: Size, side: Side) -> u64? {
+  opaque
+  if node < max_heap_size { heap.le64(link_field(node, side)) } else { none }
+}
+
+pub spec fn are_neighbors(heap: [u8], first: Size, second: Size) -> Bool {
+  link(heap, first, :next) == u64(second) and link(heap, second, :previous) == u64(first)
+}
+
 // Makes two nodes neighbors on their list.
 pub fn join(edit heap: [u8], first: Size, second: Size) {
   claim every at in 0..heap.size {
     heap[at] == old heap[at] or is_in_field(first, :next, at) or is_in_field(second, :previous, at)
+  }
+
+  // It sets those two links, and no others.
+  claim if is_node(heap, first) and is_node(heap, second) {
+    are_neighbors(heap, first, second) and every node in 0..max_heap_size {
+      if node % grain == 0 {
+        (node == first or link(heap, node, :next) == link(old heap, node, :next))
+          and (node == second or link(heap, node, :previous) == link(old heap, node, :previous))
+      }
+    }
   }
 
   heap.store_le64(link_field(first, :next), u64(second))
@@ -86,7 +119,47 @@ pub fn Writer.finish(self, edit heap: [u8]) {
       or any list in 0..list_count { is_in_field(@last_nodes[list], :next, at) }
   }
 
+  claim if @fits(heap) { is_whole(heap) and @has_closed(list_count, old heap, heap) }
+
+  spec before = heap
+  for list in 0..list_count {
+    invariant every at in header_size..heap.size {
+      heap[at] == before[at]
+        or any other in 0..list_count { is_in_field(@last_nodes[other], :next, at) }
+    }
+
+    invariant if @fits(heap) { @has_closed(list, before, heap) }
+
+    join(edit heap, @last_nodes[list], root(list))
+  }
+
+  spec linked = heap
   heap[..size_field].copy_from(signature)
   heap.store_le64(size_field, u64(heap.size))
-  for list in 0..list_count { join(edit heap, @last_nodes[list], root(list)) }
+  prove every node in first_root..max_heap_size {
+    link(heap, node, :next) == link(linked, node, :next)
+      and link(heap, node, :previous) == link(linked, node, :previous)
+  }
+}
+
+// Whether each list ends in a node of its own.
+spec fn Writer.fits(self, heap: [u8]) -> Bool {
+  every list in 0..list_count {
+    is_node(heap, @last_nodes[list])
+      and every other in 0..list { @last_nodes[other] != @last_nodes[list] }
+  }
+}
+
+// Whether the first `count` lists have been joined back to their roots, with no other link changed.
+spec fn Writer.has_closed(self, count: Int, before: [u8], after: [u8]) -> Bool {
+  (every list in 0..list_count {
+    if list < count { are_neighbors(after, @last_nodes[list], root(list)) }
+  })
+    and every node in first_root..max_heap_size {
+      if node % grain == 0 {
+        (link(after, node, :next) == link(before, node, :next)
+            or any list in 0..list_count { @last_nodes[list] == node })
+          and (link(after, node, :previous) == link(before, node, :previous) or node < header_size)
+      }
+    }
 }

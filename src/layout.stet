@@ -9,10 +9,6 @@ pub data Span { start: Size, end: Size, kind: Kind }
 
 pub fn Span.size(self) -> Int { @end - @start }
 
-pub fn Span.block(self) -> Block? {
-  if @kind is :sound(state) { Block { start: @start, end: @end, state } } else { none }
-}
-
 // Two lists take 9 bytes for each span, where a list of Spans would take 24.
 pub type Layout { ends: List<Size>, kinds: List<Kind> }
   claim @ends.size == @kinds.size > 0
@@ -50,6 +46,15 @@ pub fn Layout.span(self, index: Size) -> Span {
   }
 }
 
+// Returns the block that a span is, if it's sound.
+pub fn Layout.block(self, index: Size) -> Block? {
+  require index < @span_count()
+  claim never panics
+
+  Span { start, end, kind } = @span(index)
+  if kind is :sound(state) { Block { start, end, state } } else { none }
+}
+
 // Returns the index of the span that holds the byte at `offset`.
 pub fn Layout.find(self, offset: Size) -> Size {
   require offset < @size()
@@ -84,7 +89,7 @@ pub fn Layout.doubt(edit self, index: Size) {
 // Whether each block that's called sound has both of its tags in the heap.
 pub spec fn Layout.is_borne_out_by(self, heap: [u8]) -> Bool {
   every i in 0..@span_count() {
-    if @span(i).block() is some(block) { blocks.has_tags(heap, block) }
+    if @block(i) is some(block) { blocks.has_tags(heap, block) }
   }
 }
 
@@ -93,7 +98,7 @@ pub spec fn Layout.copied_block(self, index: Int) -> Block {
   require 0 < index < @span_count()
 
   span = @span(index)
-  span.block() else Block { start: span.start, end: span.end.round_up(grain), state: :fenced }
+  @block(index) else Block { start: span.start, end: span.end.round_up(grain), state: :fenced }
 }
 
 // Whether the heap's blocks are just the layout's spans, with the doubtful ones fenced off.
@@ -122,4 +127,21 @@ pub spec fn Layout.listed_before(self, index: Int, list: ListNumber) -> Int {
 pub spec fn Layout.node_before(self, index: Int, list: ListNumber) -> Size {
   last = @listed_before(index, list)
   if last == 0 { header.root(list) } else { @span(last).start }
+}
+
+// Whether each of the heap's lists is a ring of just the layout's sound free blocks of its sizes.
+pub spec fn Layout.is_linked_in(self, heap: [u8]) -> Bool {
+  every list in 0..header.list_count {
+    @is_closed_in(heap, list) and every i in 1..@span_count() { @is_joined_in(heap, i, list) }
+  }
+}
+
+pub spec fn Layout.is_joined_in(self, heap: [u8], index: Int, list: ListNumber) -> Bool {
+  if @is_on(index, list) {
+    header.are_neighbors(heap, @node_before(index, list), @span(index).start)
+  }
+}
+
+pub spec fn Layout.is_closed_in(self, heap: [u8], list: ListNumber) -> Bool {
+  header.are_neighbors(heap, @node_before(@span_count(), list), header.root(list))
 }

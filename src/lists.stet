@@ -50,7 +50,7 @@ fn expected_rings(heap: [u8], layout: Layout) -> List<List<Node>> {
   var rings = List.filled_by(list_count, _ => List<Node>())
   for list, edit ring in rings { ring.push(Node.read(heap, header.root(list))) }
   for index in 0..layout.span_count() {
-    if layout.span(index).block() is some(block) and block.state is :free {
+    if layout.block(index) is some(block) and block.state is :free {
       rings[header.list_for(block)].push(Node.read(heap, block.start))
     }
   }
@@ -178,9 +178,9 @@ fn Walk.stray_target(self, at: Size) -> Target? {
     return if was_cut_off { :lost_block } else { none }
   }
 
-  span = @layout.span(@layout.find(at))
-  if span.kind is :doubtful { return :lost_block }
-  block = try span.block()
+  index = @layout.find(at)
+  if @layout.span(index).kind is :doubtful { return :lost_block }
+  block = try @layout.block(index)
   if block.start == at and block.state is :used { :used_block(block) } else { none }
 }
 

@@ -1,5 +1,6 @@
 // Turns a snapshot into an undamaged heap, going by its layout alone.
 import ./blocks { Block, grain, header_size }
+import ./format
 import ./header { list_count }
 import ./layout { Layout, Span }
 
@@ -17,6 +18,9 @@ pub fn repair(edit heap: List<u8>, layout: Layout) {
   // Every doubtful span ends up fenced off, and every sound block keeps its tags.
   claim layout.is_tagged_in(heap)
 
+  // The copy is an undamaged heap, whose lists hold just the sound free blocks.
+  claim format.is_undamaged(heap), layout.is_linked_in(heap)
+
   heap.grow_to(heap.size.round_up(grain), 0)
   fence_off(edit heap, layout)
   spec fenced = heap
@@ -24,6 +28,8 @@ pub fn repair(edit heap: List<u8>, layout: Layout) {
   prove every i in 1..layout.span_count() { blocks.has_tags(heap, layout.copied_block(i)) } by {
     blocks.tags_survive(fenced, heap, layout.copied_block(i))
   }
+
+  proof format.undamaged_if_linked(heap, layout)
 }
 
 spec fn is_kept(span: Span, before: [u8], after: [u8]) -> Bool {
@@ -80,6 +86,7 @@ fn fence_off(edit heap: [u8], layout: Layout) {
 fn relink(edit heap: [u8], layout: Layout) {
   proved require heap.size == layout.size().round_up(grain)
   claim never panics
+  claim header.is_whole(heap), layout.is_linked_in(heap)
   claim every at in header_size..heap.size { heap[at] == old heap[at] or is_in_a_link(layout, at) }
 
   spec before = heap
@@ -89,6 +96,7 @@ fn relink(edit heap: [u8], layout: Layout) {
       writer.last_nodes[list] == layout.node_before(index, list)
     }
 
+    invariant every list in 0..list_count, i in 1..index { layout.is_joined_in(heap, i, list) }
     invariant every at in header_size..heap.size {
       heap[at] == before[at] or is_in_a_link(layout, at)
     }
@@ -99,7 +107,16 @@ fn relink(edit heap: [u8], layout: Layout) {
     }
   }
 
+  spec open = heap
   writer.finish(edit heap)
+  prove every list in 0..list_count, i in 1..layout.span_count() {
+    layout.is_joined_in(heap, i, list)
+  } by {
+    prove layout.is_joined_in(open, i, list)
+    prove if layout.is_on(i, list) {
+      every other in 0..list_count { writer.last_nodes[other] != layout.node_before(i, list) }
+    }
+  }
 }
 
 spec fn is_in_a_link(layout: Layout, at: Int) -> Bool {

@@ -17,10 +17,7 @@ fn as_plain(block: Block) -> PlainBlock {
 }
 
 fn sound_blocks(layout: Layout) -> List<PlainBlock> {
-  List
-    .filled_by(layout.span_count(), i => layout.span(i))
-    .filter_map(span => span.block())
-    .map(as_plain)
+  List.filled_by(layout.span_count(), i => layout.block(i)).filter_map(block => block.map(as_plain))
 }
 
 // Checks what has to hold for any bytes at all, and returns the sound blocks.
