@@ -84,6 +84,8 @@ pub fn join(edit heap: [u8], first: Size, second: Size) {
     }
   }
 
+  claim if are_neighbors(old heap, first, second) { heap == old heap }
+
   heap.store_le64(link_field(first, :next), u64(second))
   heap.store_le64(link_field(second, :previous), u64(first))
 }
@@ -121,6 +123,8 @@ pub fn Writer.finish(self, edit heap: [u8]) {
 
   claim if @fits(heap) { is_whole(heap) and @has_closed(list_count, old heap, heap) }
 
+  claim if is_whole(old heap) and @is_closed_in(old heap) { heap == old heap }
+
   spec before = heap
   for list in 0..list_count {
     invariant every at in header_size..heap.size {
@@ -128,6 +132,7 @@ pub fn Writer.finish(self, edit heap: [u8]) {
         or any other in 0..list_count { is_in_field(@last_nodes[other], :next, at) }
     }
 
+    invariant if @is_closed_in(before) { heap == before }
     invariant if @fits(heap) { @has_closed(list, before, heap) }
 
     join(edit heap, @last_nodes[list], root(list))
@@ -148,6 +153,10 @@ spec fn Writer.fits(self, heap: [u8]) -> Bool {
     is_node(heap, @last_nodes[list])
       and every other in 0..list { @last_nodes[other] != @last_nodes[list] }
   }
+}
+
+spec fn Writer.is_closed_in(self, heap: [u8]) -> Bool {
+  every list in 0..list_count { are_neighbors(heap, @last_nodes[list], root(list)) }
 }
 
 // Whether the first `count` lists have been joined back to their roots, with no other link changed.

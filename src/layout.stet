@@ -93,6 +93,10 @@ pub spec fn Layout.is_borne_out_by(self, heap: [u8]) -> Bool {
   }
 }
 
+pub spec fn Layout.is_all_sound(self) -> Bool {
+  every i in 1..@span_count() { @span(i).kind is :sound(_) }
+}
+
 // Returns the block that a span becomes in the repaired copy.
 pub spec fn Layout.copied_block(self, index: Int) -> Block {
   require 0 < index < @span_count()
@@ -123,10 +127,13 @@ pub spec fn Layout.listed_before(self, index: Int, list: ListNumber) -> Int {
   if @is_on(index - 1, list) { index - 1 } else { @listed_before(index - 1, list) }
 }
 
-// Returns the offset of that span's node, which is a block or the list's root.
+// Returns the offset of a span's node on a list. The header's is the list's root.
+pub spec fn Layout.node(self, index: Int, list: ListNumber) -> Size {
+  if 0 < index < @span_count() { @span(index).start } else { header.root(list) }
+}
+
 pub spec fn Layout.node_before(self, index: Int, list: ListNumber) -> Size {
-  last = @listed_before(index, list)
-  if last == 0 { header.root(list) } else { @span(last).start }
+  @node(@listed_before(index, list), list)
 }
 
 // Whether each of the heap's lists is a ring of just the layout's sound free blocks of its sizes.

@@ -1,7 +1,9 @@
 // Turns a snapshot into an undamaged heap, going by its layout alone.
+part proofs/repair
+
 import ./blocks { Block, grain, header_size }
 import ./format
-import ./header { list_count }
+import ./header { ListNumber, Side, list_count }
 import ./layout { Layout, Span }
 
 // Each doubtful span becomes one fenced block, which keeps all but its first and last 8 bytes. The
@@ -21,6 +23,20 @@ pub fn repair(edit heap: List<u8>, layout: Layout) {
   // The copy is an undamaged heap, whose lists hold just the sound free blocks.
   claim format.is_undamaged(heap), layout.is_linked_in(heap)
 
+  // So whichever way an allocator goes around a list, it's never offered anything else.
+  claim every list in 0..list_count, side: Side {
+    stays_on_sound_free_blocks(heap, layout, list, side)
+  }
+
+  // An undamaged heap in which nothing was doubted is copied exactly.
+  claim if format.is_undamaged(old heap) and layout.is_all_sound() { heap == old heap }
+
+  prove if format.is_undamaged(heap) and layout.is_all_sound() {
+    heap.size % grain == 0 and layout.is_linked_in(heap)
+  } by {
+    format.undamaged_if_linked(heap, layout)
+  }
+
   heap.grow_to(heap.size.round_up(grain), 0)
   fence_off(edit heap, layout)
   spec fenced = heap
@@ -30,6 +46,28 @@ pub fn repair(edit heap: List<u8>, layout: Layout) {
   }
 
   proof format.undamaged_if_linked(heap, layout)
+  prove every list in 0..list_count, side: Side {
+    stays_on_sound_free_blocks(heap, layout, list, side)
+  } by {
+    rings_are_closed(heap, layout, list, side)
+  }
+}
+
+// Whether a link from the list's root, or from any of its blocks, leads to one of those too.
+spec fn stays_on_sound_free_blocks(
+  heap: [u8],
+  layout: Layout,
+  list: ListNumber,
+  side: Side,
+) -> Bool {
+  every i in 0..layout.span_count() {
+    if i == 0 or layout.is_on(i, list) {
+      any j in 0..layout.span_count() {
+        (j == 0 or layout.is_on(j, list))
+          and header.link(heap, layout.node(i, list), side) == u64(layout.node(j, list))
+      }
+    }
+  }
 }
 
 spec fn is_kept(span: Span, before: [u8], after: [u8]) -> Bool {
@@ -52,12 +90,14 @@ fn fence_off(edit heap: [u8], layout: Layout) {
   proved require heap.size == layout.size().round_up(grain), layout.is_borne_out_by(heap)
   claim never panics
   claim layout.is_tagged_in(heap)
+  claim if layout.is_all_sound() { heap == old heap }
   claim every i in 0..layout.span_count(), at in layout.span(i).start..layout.span(i).end {
     heap[at] == old heap[at] or is_in_fence_tag(layout.span(i), at)
   }
 
   spec before = heap
   for index in 1..layout.span_count() {
+    invariant if layout.is_all_sound() { heap == before }
     invariant every i in 1..layout.span_count() {
       if i < index or layout.span(i).kind is :sound(_) {
         blocks.has_tags(heap, layout.copied_block(i))
@@ -87,6 +127,7 @@ fn relink(edit heap: [u8], layout: Layout) {
   proved require heap.size == layout.size().round_up(grain)
   claim never panics
   claim header.is_whole(heap), layout.is_linked_in(heap)
+  claim if header.is_whole(old heap) and layout.is_linked_in(old heap) { heap == old heap }
   claim every at in header_size..heap.size { heap[at] == old heap[at] or is_in_a_link(layout, at) }
 
   spec before = heap
@@ -97,6 +138,7 @@ fn relink(edit heap: [u8], layout: Layout) {
     }
 
     invariant every list in 0..list_count, i in 1..index { layout.is_joined_in(heap, i, list) }
+    invariant if layout.is_linked_in(before) { heap == before }
     invariant every at in header_size..heap.size {
       heap[at] == before[at] or is_in_a_link(layout, at)
     }
