@@ -27,11 +27,7 @@ pub fn examine(heap: [u8], min_length: MinLength = chains.default_min_length) ->
   survey = chains.survey(heap, min_length)
   var layout = take survey.layout
   var found = check_header(heap) + explain_gaps(heap, layout)
-  for finding in lists.check(heap, layout) {
-    if finding.start >= header_size { layout.doubt(layout.find(finding.start)) }
-    found.push(finding)
-  }
-
+  found.append(lists.check(heap, edit layout))
   found.sort_by_int(finding => finding.start)
   Examination { layout, forward: survey.forward, backward: survey.backward, findings: found }
 }

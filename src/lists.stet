@@ -9,7 +9,7 @@ import ./header { ListNumber, Side, link_field, list_count }
 import ./layout { Layout }
 
 // A root or a free block. Its links are copied here so that each block is only visited once.
-data Node { at: Size, next: u64, previous: u64, is_confirmed: Bool = false }
+data Node { at: Size, next: u64, previous: u64 }
 
 fn Node.read(heap: [u8], at: Size) -> Node {
   next = heap.load_le64(link_field(at, :next))
@@ -23,26 +23,14 @@ fn Node.link(self, side: Side) -> u64 {
 // A node or a used block that the lists cast doubt on.
 data Suspect { at: Size, problem: Problem }
 
-// Returns a finding for each block whose tags the lists don't bear out, and one for all the bad
-// roots, in address order.
-pub fn check(heap: [u8], layout: Layout) -> List<Finding> {
+// Makes each block doubtful whose tags the lists don't bear out. Returns a finding for each of
+// them, and one for all the bad roots, in address order.
+pub fn check(heap: [u8], edit layout: Layout) -> List<Finding> {
   require heap.size == layout.size(), heap.size >= header_size
 
   var suspects = List<Suspect>(), rings = expected_rings(heap, layout)
-  for list, edit ring in rings {
-    var walk = Walk { heap, layout, list, suspects: [] }
-    walk.follow(edit ring, :next)
-    ring.reverse()
-    walk.follow(edit ring, :previous)
-    suspects.append(take walk.suspects)
-    for node in ring[1..ring.size - 1] {
-      if not node.is_confirmed {
-        suspects.push(Suspect { at: node.at, problem: :unconfirmed })
-      }
-    }
-  }
-
-  findings_for(suspects, layout)
+  for list, edit ring in rings { check_ring(heap, layout, list, edit ring, edit suspects) }
+  doubt_all(suspects, edit layout)
 }
 
 // Returns the nodes that the tags put on each list, in order, with the root at both ends.
@@ -59,11 +47,48 @@ fn expected_rings(heap: [u8], layout: Layout) -> List<List<Node>> {
   rings
 }
 
+// Leaves the ring reversed.
+fn check_ring(
+  heap: [u8],
+  layout: Layout,
+  list: ListNumber,
+  edit ring: [Node],
+  edit suspects: List<Suspect>,
+) {
+  Walk { heap, layout, list, side: :next }.follow(ring, edit suspects)
+  ring.reverse()
+  Walk { heap, layout, list, side: :previous }.follow(ring, edit suspects)
+  for position in 1..ring.size - 1 {
+    if not is_confirmed(heap, ring[position], ring[position + 1]) {
+      suspects.push(Suspect { at: ring[position].at, problem: :unconfirmed })
+    }
+  }
+}
+
+// Says whether one of a block's links is returned. It's usually the one to the node before it.
+fn is_confirmed(heap: [u8], node: Node, previous: Node) -> Bool {
+  (node.previous == u64(previous.at) and previous.next == u64(node.at))
+    or is_returned(heap, node.at, :next)
+    or is_returned(heap, node.at, :previous)
+}
+
+// Says whether the bytes that a link leads to hold a link back, whatever their tags say.
+fn is_returned(heap: [u8], from: Size, side: Side) -> Bool {
+  to = target_of(heap, from, side) else return false
+  heap.le64(link_field(to, side.opposite())) == u64(from)
+}
+
+// Returns where a link leads, or none if no node of any heap could be there.
+fn target_of(heap: [u8], from: Size, side: Side) -> Size? {
+  link = try heap.le64(link_field(from, side))
+  if link < max_heap_size and link % grain == 0 { Int(link) } else { none }
+}
+
 // The sort is stable, so a block keeps the first problem that was found with it.
-fn findings_for(take suspects: List<Suspect>, layout: Layout) -> List<Finding> {
+fn doubt_all(take suspects: List<Suspect>, edit layout: Layout) -> List<Finding> {
   suspects.sort_by_int(suspect => suspect.at)
   suspects.dedup_by(suspect => suspect.at)
-  roots = suspects.count(suspect => suspect.at < header_size)
+  roots = suspects.partition_point(suspect => suspect.at < header_size)
 
   var found = List<Finding>()
   if roots > 0 {
@@ -72,13 +97,16 @@ fn findings_for(take suspects: List<Suspect>, layout: Layout) -> List<Finding> {
   }
 
   for Suspect { at, problem } in suspects[roots..] {
-    found.push(Finding { start: at, end: layout.span(layout.find(at)).end, problem })
+    index = layout.find(at)
+    layout.doubt(index)
+    found.push(Finding { start: at, end: layout.span(index).end, problem })
   }
 
   found
 }
 
-type Walk { heap: [u8], layout: read Layout, list: ListNumber, suspects: List<Suspect> }
+// One trip around one list, by the links on one side.
+type Walk { heap: [u8], layout: read Layout, list: ListNumber, side: Side }
 
 // Where a link leads, if it isn't to the node that the tags put next. On the way it passes over
 // that many of the ring's free blocks.
@@ -89,21 +117,20 @@ type Target =
   | used_block(Block)
   | lost_block  // in a doubtful span, or a part of the heap that was cut off
 
-// Follows one side's links around a ring whose nodes are in that side's order. A node is confirmed
-// once one of its links leads somewhere plausible that links back.
-fn Walk.follow(edit self, edit ring: [Node], side: Side) {
+// The ring's nodes have to be in this side's order.
+fn Walk.follow(self, ring: [Node], edit suspects: List<Suspect>) {
   var position: Size = 0
   while position + 1 < ring.size {
-    (holder, expected) = (ring[position], ring[position + 1])
-    if holder.link(side) == u64(expected.at) {
-      if expected.link(side.opposite()) == u64(holder.at) { ring[position].is_confirmed = true }
-      position += 1
-    } else if @returned_detour(holder.at, ring[position + 1..], side) is some(detour) {
-      ring[position].is_confirmed = true
-      position += 1 + @go_along(detour, ring[position + 1..], side)
+    (holder, ahead) = (ring[position], ring[position + 1..])
+    passed = if holder.link(@side) == u64(ahead[0].at) {
+      0
+    } else if @returned_detour(holder.at, ahead) is some(detour) {
+      @go_along(detour, ahead, edit suspects)
     } else {
-      position += 1 + @weigh_lone_link(holder, ring[position + 1..], side)
+      @weigh_lone_link(holder, ahead, edit suspects)
     }
+
+    position += 1 + passed
   }
 }
 
@@ -111,29 +138,30 @@ fn Walk.follow(edit self, edit ring: [Node], side: Side) {
 // `ahead` has the rest of the ring. Returns how many of its nodes the list passes over.
 //
 // A block links back to just one other, so no two of these trips go through the same one.
-fn Walk.go_along(edit self, first: Detour, ahead: [Node], side: Side) -> Size {
+fn Walk.go_along(self, first: Detour, ahead: [Node], edit suspects: List<Suspect>) -> Size {
   var detour = first, passed: Size = 0
   loop {
-    @believe(detour, ahead[passed..])
+    believe(detour, ahead[passed..], edit suspects)
     passed += detour.passed
     if detour.target is :later_node { return passed }
-    detour = @returned_detour(detour.to, ahead[passed..], side) else return passed
+    detour = @returned_detour(detour.to, ahead[passed..]) else return passed
   }
 }
 
 // Judges a link that strays from the ring, and that nothing links back to. Returns how many of the
 // nodes ahead the list is taken to pass over.
-fn Walk.weigh_lone_link(edit self, holder: Node, ahead: [Node], side: Side) -> Size {
+fn Walk.weigh_lone_link(self, holder: Node, ahead: [Node], edit suspects: List<Suspect>) -> Size {
   var passed: Size = 0, is_excused = false
-  if @detour(holder.at, ahead, side) is some(detour) and @is_credible_alone(detour) {
-    @believe(detour, ahead)
+  if @detour(holder.at, ahead) is some(detour) and @is_credible_alone(detour) {
+    believe(detour, ahead, edit suspects)
     passed = detour.passed
     is_excused = passed == 0
-      and (detour.target is :lost_block or ahead[0].link(side.opposite()) == u64(detour.to))
+      and (detour.target is :lost_block or ahead[0].link(@side.opposite()) == u64(detour.to))
   }
 
   if not is_excused {
-    @suspect(holder.at, :bad_link(side, holder.link(side), ahead[0].at))
+    problem = Problem.bad_link(@side, holder.link(@side), ahead[0].at)
+    suspects.push(Suspect { at: holder.at, problem })
   }
 
   passed
@@ -146,27 +174,25 @@ fn Walk.is_credible_alone(self, detour: Detour) -> Bool {
 }
 
 // Suspects the blocks whose tags are wrong if the list really goes this way.
-fn Walk.believe(edit self, detour: Detour, ahead: [Node]) {
-  for node in ahead[..detour.passed] { @suspect(node.at, :unlisted) }
-  if detour.target is :used_block(_) { @suspect(detour.to, :still_listed) }
+fn believe(detour: Detour, ahead: [Node], edit suspects: List<Suspect>) {
+  for node in ahead[..detour.passed] { suspects.push(Suspect { at: node.at, problem: :unlisted }) }
+  if detour.target is :used_block(_) {
+    suspects.push(Suspect { at: detour.to, problem: :still_listed })
+  }
 }
 
-fn Walk.suspect(edit self, at: Size, problem: Problem) { @suspects.push(Suspect { at, problem }) }
-
-// Returns the detour if the bytes that it leads to hold a link back, whatever their tags say.
-fn Walk.returned_detour(self, from: Size, ahead: [Node], side: Side) -> Detour? {
-  detour = try @detour(from, ahead, side)
-  if @heap.le64(link_field(detour.to, side.opposite())) == u64(from) { detour } else { none }
+fn Walk.returned_detour(self, from: Size, ahead: [Node]) -> Detour? {
+  if is_returned(@heap, from, @side) { @detour(from, ahead) } else { none }
 }
 
 // Returns none if the list can't go on where the link of the node at `from` leads.
-fn Walk.detour(self, from: Size, ahead: [Node], side: Side) -> Detour? {
-  to = try offset_in(try @heap.le64(link_field(from, side)))
+fn Walk.detour(self, from: Size, ahead: [Node]) -> Detour? {
+  to = try target_of(@heap, from, @side)
   last = ahead.size - 1
   if to == ahead[last].at { return Detour { to, target: :later_node, passed: last } }
-  if to < header_size or (from >= header_size and not comes_before(from, to, side)) { return none }
+  if to < header_size or (from >= header_size and not comes_before(from, to, @side)) { return none }
 
-  passed = ahead[..last].partition_point(node => comes_before(node.at, to, side))
+  passed = ahead[..last].partition_point(node => comes_before(node.at, to, @side))
   target = if ahead[passed].at == to { Target.later_node } else { try @stray_target(to) }
   Detour { to, target, passed }
 }
@@ -182,11 +208,6 @@ fn Walk.stray_target(self, at: Size) -> Target? {
   if @layout.span(index).kind is :doubtful { return :lost_block }
   block = try @layout.block(index)
   if block.start == at and block.state is :used { :used_block(block) } else { none }
-}
-
-// Returns none if no node of any heap could be where the link leads.
-fn offset_in(link: u64) -> Size? {
-  if link < max_heap_size and link % grain == 0 { Int(link) } else { none }
 }
 
 fn comes_before(first: Size, second: Size, side: Side) -> Bool {

@@ -1,8 +1,13 @@
 import ./chains
 import ./sketch { add_stale, cell, heap_of, smash_head }
 
-fn problems(heap: [u8]) -> List<(Size, Problem)> {
-  check(heap, chains.survey(heap, 3).layout).map(finding => (finding.start, finding.problem))
+fn findings_in(heap: [u8], min_length: Int = 3) -> List<Finding> {
+  var layout = chains.survey(heap, min_length).layout
+  check(heap, edit layout)
+}
+
+fn problems(heap: [u8], min_length: Int = 3) -> List<(Size, Problem)> {
+  findings_in(heap, min_length).map(finding => (finding.start, finding.problem))
 }
 
 fn set_link(edit heap: [u8], node: Size, side: Side, target: u64) {
@@ -101,8 +106,7 @@ test "a free block needs one neighbor to link back, though that one's tags may b
 test "all the bad roots make one finding" {
   var heap = heap_of("fuf")
   heap[32..80].fill(0)
-  expect check(heap, chains.survey(heap, 3).layout)
-    == [Finding { start: 32, end: 80, problem: :bad_roots(3) }]
+  expect findings_in(heap) == [Finding { start: 32, end: 80, problem: :bad_roots(3) }]
 }
 
 test "blocks that the list passes over are unlisted, wherever it then leads" {
@@ -148,6 +152,5 @@ test "a list is followed through doubtful spans for as long as they link back" {
   var heap = heap_of("ffffuu")
   header.join(edit heap, cell(0), cell(3))
   for number in [0, 3] { smash_head(edit heap, number) }
-  expect check(heap, chains.survey(heap, 2).layout).map(finding => (finding.start, finding.problem))
-    == [(cell(1), :unlisted), (cell(2), :unlisted)]
+  expect problems(heap, 2) == [(cell(1), :unlisted), (cell(2), :unlisted)]
 }
