@@ -16,10 +16,20 @@ pub table NotAHeap | reason: Str {
 }
 
 pub fn examine(heap: [u8], min_length: MinLength = chains.default_min_length) -> Examination {
+  claim never panics
+  claim terminates
+
   // Any bytes that are the size of a heap are examined, and all of them are classified.
   claim succeeds == (header_size <= heap.size <= max_heap_size)
   claim if succeeds { result.layout.size() == heap.size }
   claim if succeeds { result.layout.is_borne_out_by(heap) }
+
+  // Whatever a finding objects to is doubtful, and nothing is doubtful without a finding.
+  claim if succeeds {
+    every finding in result.findings { finding.is_heeded_by(result.layout) }
+  }
+
+  claim if succeeds { explains(result.findings, result.layout) }
 
   if heap.size < header_size { fail NotAHeap.too_short }
   if heap.size > max_heap_size { fail NotAHeap.too_long }
@@ -32,7 +42,16 @@ pub fn examine(heap: [u8], min_length: MinLength = chains.default_min_length) ->
   Examination { layout, forward: survey.forward, backward: survey.backward, findings: found }
 }
 
+spec fn explains(found: [Finding], layout: Layout) -> Bool {
+  every i in 1..layout.span_count() {
+    if layout.span(i).kind is :doubtful { findings.names(found, layout.span(i)) }
+  }
+}
+
 fn check_header(heap: [u8]) -> List<Finding> {
+  require heap.size >= header_size
+  claim every finding in result { finding.start < finding.end <= header_size }
+
   var found = List<Finding>()
   if not heap.starts_with(header.signature) {
     found.push(Finding { start: 0, end: header.signature.size, problem: :bad_signature })
@@ -48,8 +67,18 @@ fn check_header(heap: [u8]) -> List<Finding> {
 }
 
 fn explain_gaps(heap: [u8], layout: Layout) -> List<Finding> {
+  require heap.size == layout.size()
+  claim never panics
+  claim every finding in result { finding.is_heeded_by(layout) }
+  claim explains(result, layout)
+
   var found = List<Finding>()
   for index in 0..layout.span_count() {
+    invariant every finding in found { finding.is_heeded_by(layout) }
+    invariant every i in 1..index {
+      if layout.span(i).kind is :doubtful { findings.names(found, layout.span(i)) }
+    }
+
     span = layout.span(index)
     if span.kind is :doubtful {
       problem = culprits.diagnose(heap, span.start, span.end)

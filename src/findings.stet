@@ -1,6 +1,7 @@
 // What can be wrong with a heap, and how each problem is explained to the user.
-import ./blocks { Block }
+import ./blocks { Block, header_size }
 import ./header { Side }
+import ./layout { Layout, Span }
 
 pub data Finding { start: Size, end: Size, problem: Problem }
 
@@ -24,6 +25,18 @@ pub type Problem =
   | unlisted
   | still_listed
   | unconfirmed
+
+// Whether one of the findings is about just this span.
+pub spec fn names(found: [Finding], span: Span) -> Bool {
+  any finding in found { finding.start == span.start and finding.end == span.end }
+}
+
+// Whether a finding is about the header, or else about a span that's doubtful.
+pub spec fn Finding.is_heeded_by(self, layout: Layout) -> Bool {
+  @start < @end <= header_size or any i in 1..layout.span_count() {
+    layout.span(i) == Span { start: @start, end: @end, kind: :doubtful }
+  }
+}
 
 pub fn address(offset: Int) -> Text { "0x{offset.hex(8)}" }
 

@@ -86,6 +86,17 @@ pub fn Layout.doubt(edit self, index: Size) {
   @kinds[index] = :doubtful
 }
 
+// Whether a sound block starts at this offset.
+pub spec fn Layout.has_block_at(self, at: Int) -> Bool {
+  any i in 1..@span_count() { @span(i).start == at and @span(i).kind is :sound(_) }
+}
+
+// Whether this is `before`, but for the spans that were doubted since.
+pub spec fn Layout.only_doubts(self, before: Layout) -> Bool {
+  @ends == before.ends
+    and every i in 0..@span_count() { @kinds[i] == before.kinds[i] or @kinds[i] is :doubtful }
+}
+
 // Whether each block that's called sound has both of its tags in the heap.
 pub spec fn Layout.is_borne_out_by(self, heap: [u8]) -> Bool {
   every i in 0..@span_count() {
@@ -125,6 +136,11 @@ pub spec fn Layout.listed_before(self, index: Int, list: ListNumber) -> Int {
 
   if index <= 1 { return 0 }
   if @is_on(index - 1, list) { index - 1 } else { @listed_before(index - 1, list) }
+}
+
+// Whether a sound free block that belongs on the list starts at this offset.
+pub spec fn Layout.is_listed_at(self, at: Int, list: ListNumber) -> Bool {
+  any i in 1..@span_count() { @span(i).start == at and @is_on(i, list) }
 }
 
 // Returns the offset of a span's node on a list. The header's is the list's root.

@@ -3,6 +3,8 @@
 // The lists are in address order, so the tags alone say where every link should lead. We follow
 // each list forward and then backward. A bad link can't send us astray or around a loop, since we
 // only take one that leads onward, and then go on from the next block that the tags call free.
+part proofs/lists
+
 import ./blocks { Block, grain, header_size, max_heap_size }
 import ./findings { Finding, Problem }
 import ./header { ListNumber, Side, link_field, list_count }
@@ -27,23 +29,63 @@ data Suspect { at: Size, problem: Problem }
 // them, and one for all the bad roots, in address order.
 pub fn check(heap: [u8], edit layout: Layout) -> List<Finding> {
   require heap.size == layout.size(), heap.size >= header_size
+  claim never panics
+  claim terminates
+  claim layout.only_doubts(old layout)
+
+  // A block ends up doubtful just if it has a finding.
+  claim every finding in result { finding.is_heeded_by(layout) }
+  claim every i in 1..layout.span_count() {
+    layout.span(i).kind == (old layout).span(i).kind or findings.names(result, layout.span(i))
+  }
 
   var suspects = List<Suspect>(), rings = expected_rings(heap, layout)
-  for list, edit ring in rings { check_ring(heap, layout, list, edit ring, edit suspects) }
+  for list in 0..list_count {
+    invariant are_placed(suspects, layout)
+    invariant rings.size == list_count
+    invariant every later in list..list_count {
+      Walk { heap, layout, list: later, side: :next }.is_ring(rings[later])
+    }
+
+    check_ring(heap, layout, list, edit rings[list], edit suspects)
+  }
+
   doubt_all(suspects, edit layout)
 }
 
 // Returns the nodes that the tags put on each list, in order, with the root at both ends.
 fn expected_rings(heap: [u8], layout: Layout) -> List<List<Node>> {
-  var rings = List.filled_by(list_count, _ => List<Node>())
-  for list, edit ring in rings { ring.push(Node.read(heap, header.root(list))) }
+  require heap.size == layout.size()
+  claim never panics
+  claim result.size == list_count
+  claim every list in 0..list_count {
+    Walk { heap, layout, list, side: :next }.is_ring(result[list])
+  }
+
+  var rings: List<List<Node>> =
+    List.filled_by(list_count, list => [Node.read(heap, header.root(list))])
   for index in 0..layout.span_count() {
+    invariant rings.size == list_count
+    invariant every list in 0..list_count { is_ring_up_to(heap, layout, list, rings[list], index) }
+
     if layout.block(index) is some(block) and block.state is :free {
       rings[header.list_for(block)].push(Node.read(heap, block.start))
     }
   }
 
-  for edit ring in rings { ring.push(ring[0]) }
+  for list in 0..list_count {
+    invariant rings.size == list_count
+    invariant every done in 0..list {
+      Walk { heap, layout, list: done, side: :next }.is_ring(rings[done])
+    }
+
+    invariant every later in list..list_count {
+      is_ring_up_to(heap, layout, later, rings[later], layout.span_count())
+    }
+
+    rings[list].push(rings[list][0])
+  }
+
   rings
 }
 
@@ -55,10 +97,17 @@ fn check_ring(
   edit ring: [Node],
   edit suspects: List<Suspect>,
 ) {
+  proved require Walk { heap, layout, list, side: :next }.is_ring(ring),
+    are_placed(suspects, layout)
+  claim never panics
+  claim are_placed(suspects, layout)
+
   Walk { heap, layout, list, side: :next }.follow(ring, edit suspects)
   ring.reverse()
   Walk { heap, layout, list, side: :previous }.follow(ring, edit suspects)
   for position in 1..ring.size - 1 {
+    invariant are_placed(suspects, layout)
+
     if not is_confirmed(heap, ring[position], ring[position + 1]) {
       suspects.push(Suspect { at: ring[position].at, problem: :unconfirmed })
     }
@@ -86,6 +135,15 @@ fn target_of(heap: [u8], from: Size, side: Side) -> Size? {
 
 // The sort is stable, so a block keeps the first problem that was found with it.
 fn doubt_all(take suspects: List<Suspect>, edit layout: Layout) -> List<Finding> {
+  proved require are_placed(suspects, layout)
+  claim never panics
+  claim layout.only_doubts(old layout)
+  claim every finding in result { finding.is_heeded_by(layout) }
+  claim every i in 1..layout.span_count() {
+    layout.span(i).kind == (old layout).span(i).kind or findings.names(result, layout.span(i))
+  }
+
+  spec before = layout
   suspects.sort_by_int(suspect => suspect.at)
   suspects.dedup_by(suspect => suspect.at)
   roots = suspects.partition_point(suspect => suspect.at < header_size)
@@ -97,6 +155,12 @@ fn doubt_all(take suspects: List<Suspect>, edit layout: Layout) -> List<Finding>
   }
 
   for Suspect { at, problem } in suspects[roots..] {
+    invariant layout.only_doubts(before)
+    invariant every finding in found { finding.is_heeded_by(layout) }
+    invariant every i in 1..layout.span_count() {
+      layout.span(i).kind == before.span(i).kind or findings.names(found, layout.span(i))
+    }
+
     index = layout.find(at)
     layout.doubt(index)
     found.push(Finding { start: at, end: layout.span(index).end, problem })
@@ -119,8 +183,15 @@ type Target =
 
 // The ring's nodes have to be in this side's order.
 fn Walk.follow(self, ring: [Node], edit suspects: List<Suspect>) {
+  proved require @is_ring(ring), are_placed(suspects, @layout)
+  claim never panics
+  claim terminates
+  claim are_placed(suspects, @layout)
+
   var position: Size = 0
   while position + 1 < ring.size {
+    invariant are_placed(suspects, @layout)
+
     (holder, ahead) = (ring[position], ring[position + 1..])
     passed = if holder.link(@side) == u64(ahead[0].at) {
       0
@@ -139,9 +210,19 @@ fn Walk.follow(self, ring: [Node], edit suspects: List<Suspect>) {
 //
 // A block links back to just one other, so no two of these trips go through the same one.
 fn Walk.go_along(self, first: Detour, ahead: [Node], edit suspects: List<Suspect>) -> Size {
+  proved require @is_rest(ahead), @is_detour(first, ahead), are_placed(suspects, @layout)
+  claim never panics
+  claim terminates
+  claim result < ahead.size, are_placed(suspects, @layout)
+
   var detour = first, passed: Size = 0
   loop {
-    believe(detour, ahead[passed..], edit suspects)
+    invariant passed < ahead.size
+      and @is_detour(detour, ahead[passed..])
+      and are_placed(suspects, @layout)
+    decreases @distance_left(detour.to)
+
+    @believe(detour, ahead[passed..], edit suspects)
     passed += detour.passed
     if detour.target is :later_node { return passed }
     detour = @returned_detour(detour.to, ahead[passed..]) else return passed
@@ -151,9 +232,13 @@ fn Walk.go_along(self, first: Detour, ahead: [Node], edit suspects: List<Suspect
 // Judges a link that strays from the ring, and that nothing links back to. Returns how many of the
 // nodes ahead the list is taken to pass over.
 fn Walk.weigh_lone_link(self, holder: Node, ahead: [Node], edit suspects: List<Suspect>) -> Size {
+  proved require @is_rest(ahead), @is_node(holder), are_placed(suspects, @layout)
+  claim never panics
+  claim result < ahead.size, are_placed(suspects, @layout)
+
   var passed: Size = 0, is_excused = false
   if @detour(holder.at, ahead) is some(detour) and @is_credible_alone(detour) {
-    believe(detour, ahead, edit suspects)
+    @believe(detour, ahead, edit suspects)
     passed = detour.passed
     is_excused = passed == 0
       and (detour.target is :lost_block or ahead[0].link(@side.opposite()) == u64(detour.to))
@@ -174,19 +259,31 @@ fn Walk.is_credible_alone(self, detour: Detour) -> Bool {
 }
 
 // Suspects the blocks whose tags are wrong if the list really goes this way.
-fn believe(detour: Detour, ahead: [Node], edit suspects: List<Suspect>) {
+fn Walk.believe(self, detour: Detour, ahead: [Node], edit suspects: List<Suspect>) {
+  proved require @is_rest(ahead), @is_detour(detour, ahead), are_placed(suspects, @layout)
+  claim never panics
+  claim are_placed(suspects, @layout)
+
   for node in ahead[..detour.passed] { suspects.push(Suspect { at: node.at, problem: :unlisted }) }
   if detour.target is :used_block(_) {
     suspects.push(Suspect { at: detour.to, problem: :still_listed })
   }
 }
 
-fn Walk.returned_detour(self, from: Size, ahead: [Node]) -> Detour? {
+inline fn Walk.returned_detour(self, from: Size, ahead: [Node]) -> Detour? {
   if is_returned(@heap, from, @side) { @detour(from, ahead) } else { none }
 }
 
 // Returns none if the list can't go on where the link of the node at `from` leads.
 fn Walk.detour(self, from: Size, ahead: [Node]) -> Detour? {
+  proved require @is_rest(ahead), from < max_heap_size
+  claim never panics
+  claim if result is some(detour) {
+    @is_detour(detour, ahead)
+      and @is_onward(from, detour.to)
+      and header.link(@heap, from, @side) == u64(detour.to)
+  }
+
   to = try target_of(@heap, from, @side)
   last = ahead.size - 1
   if to == ahead[last].at { return Detour { to, target: :later_node, passed: last } }
