@@ -6,6 +6,7 @@ import ./findings { Finding }
 import ./header
 import ./layout { Layout }
 import ./lists
+import ./offers
 
 // The findings are in address order. Each doubtful span has one, and the rest are about the header.
 pub data Examination { layout: Layout, forward: Chain, backward: Chain, findings: List<Finding> }
@@ -30,6 +31,9 @@ pub fn examine(heap: [u8], min_length: MinLength = chains.default_min_length) ->
   }
 
   claim if succeeds { explains(result.findings, result.layout) }
+
+  // No block is called free while the snapshot's links speak against it.
+  claim if succeeds { offers.are_safe(heap, result.layout) }
 
   if heap.size < header_size { fail NotAHeap.too_short }
   if heap.size > max_heap_size { fail NotAHeap.too_long }

@@ -9,6 +9,7 @@ import ./blocks { Block, grain, header_size, max_heap_size }
 import ./findings { Finding, Problem }
 import ./header { ListNumber, Side, link_field, list_count }
 import ./layout { Layout }
+import ./offers
 
 // A root or a free block. Its links are copied here so that each block is only visited once.
 data Node { at: Size, next: u64, previous: u64 }
@@ -39,6 +40,9 @@ pub fn check(heap: [u8], edit layout: Layout) -> List<Finding> {
     layout.span(i).kind == (old layout).span(i).kind or findings.names(result, layout.span(i))
   }
 
+  claim offers.are_safe(heap, layout)
+  claim if result.is_empty() { offers.roots_lead_on(heap, layout) }
+
   var suspects = List<Suspect>(), rings = expected_rings(heap, layout)
   for list in 0..list_count {
     invariant are_placed(suspects, layout)
@@ -47,10 +51,20 @@ pub fn check(heap: [u8], edit layout: Layout) -> List<Finding> {
       Walk { heap, layout, list: later, side: :next }.is_ring(rings[later])
     }
 
+    invariant every done in 0..list { is_checked(heap, layout, done, suspects) }
+
+    spec earlier = suspects
     check_ring(heap, layout, list, edit rings[list], edit suspects)
+    prove every done in 0..list { is_checked(heap, layout, done, suspects) } by {
+      stays_checked(heap, layout, done, earlier, suspects)
+    }
   }
 
-  doubt_all(suspects, edit layout)
+  spec trusted = layout
+  spec accused = suspects
+  found = doubt_all(suspects, edit layout)
+  proof checked_is_safe(heap, trusted, layout, accused)
+  found
 }
 
 // Returns the nodes that the tags put on each list, in order, with the root at both ends.
@@ -100,22 +114,42 @@ fn check_ring(
   proved require Walk { heap, layout, list, side: :next }.is_ring(ring),
     are_placed(suspects, layout)
   claim never panics
-  claim are_placed(suspects, layout)
+  claim are_placed(suspects, layout), has_grown(old suspects, suspects)
+  claim is_checked(heap, layout, list, suspects)
 
-  Walk { heap, layout, list, side: :next }.follow(ring, edit suspects)
+  forward = Walk { heap, layout, list, side: :next }
+  backward = Walk { heap, layout, list, side: :previous }
+  forward.follow(ring, edit suspects)
+  spec halfway = suspects
   ring.reverse()
-  Walk { heap, layout, list, side: :previous }.follow(ring, edit suspects)
+  backward.follow(ring, edit suspects)
+  spec walked = suspects
   for position in 1..ring.size - 1 {
-    invariant are_placed(suspects, layout)
+    invariant are_placed(suspects, layout), has_grown(walked, suspects)
+    invariant every p in 1..position {
+      is_suspected(suspects, ring[p].at) or offers.is_linked_back_to(heap, ring[p].at)
+    }
 
     if not is_confirmed(heap, ring[position], ring[position + 1]) {
-      suspects.push(Suspect { at: ring[position].at, problem: :unconfirmed })
+      accuse(edit suspects, ring[position].at, :unconfirmed)
     }
   }
+
+  proof all_stay_cleared(forward, halfway, suspects)
+  proof all_stay_cleared(backward, walked, suspects)
+}
+
+fn accuse(edit suspects: List<Suspect>, at: Size, problem: Problem) {
+  claim is_suspected(suspects, at), has_grown(old suspects, suspects)
+
+  suspects.push(Suspect { at, problem })
 }
 
 // Says whether one of a block's links is returned. It's usually the one to the node before it.
 fn is_confirmed(heap: [u8], node: Node, previous: Node) -> Bool {
+  proved require is_copied_from(node, heap), is_copied_from(previous, heap)
+  claim if result { offers.is_linked_back_to(heap, node.at) }
+
   (node.previous == u64(previous.at) and previous.next == u64(node.at))
     or is_returned(heap, node.at, :next)
     or is_returned(heap, node.at, :previous)
@@ -143,9 +177,14 @@ fn doubt_all(take suspects: List<Suspect>, edit layout: Layout) -> List<Finding>
     layout.span(i).kind == (old layout).span(i).kind or findings.names(result, layout.span(i))
   }
 
+  claim has_doubted(old layout, layout, old suspects)
+  claim result.is_empty() == (old suspects).is_empty()
+
   spec before = layout
+  spec accused = suspects
   suspects.sort_by_int(suspect => suspect.at)
   suspects.dedup_by(suspect => suspect.at)
+  prove every at: Size { is_suspected(suspects, at) == is_suspected(accused, at) }
   roots = suspects.partition_point(suspect => suspect.at < header_size)
 
   var found = List<Finding>()
@@ -154,13 +193,24 @@ fn doubt_all(take suspects: List<Suspect>, edit layout: Layout) -> List<Finding>
     found.push(Finding { start: suspects[0].at, end, problem: :bad_roots(roots) })
   }
 
-  for Suspect { at, problem } in suspects[roots..] {
+  for n in roots..suspects.size {
+    invariant found.is_empty() == (n == 0)
+    invariant every i in 1..layout.span_count() {
+      layout.span(i).kind
+        == if any k in roots..n { suspects[k].at == layout.span(i).start } {
+          :doubtful
+        } else {
+          before.span(i).kind
+        }
+    }
+
     invariant layout.only_doubts(before)
     invariant every finding in found { finding.is_heeded_by(layout) }
     invariant every i in 1..layout.span_count() {
       layout.span(i).kind == before.span(i).kind or findings.names(found, layout.span(i))
     }
 
+    Suspect { at, problem } = suspects[n]
     index = layout.find(at)
     layout.doubt(index)
     found.push(Finding { start: at, end: layout.span(index).end, problem })
@@ -186,11 +236,16 @@ fn Walk.follow(self, ring: [Node], edit suspects: List<Suspect>) {
   proved require @is_ring(ring), are_placed(suspects, @layout)
   claim never panics
   claim terminates
-  claim are_placed(suspects, @layout)
+  claim are_placed(suspects, @layout), has_grown(old suspects, suspects)
+  claim @has_cleared_all(suspects)
 
   var position: Size = 0
   while position + 1 < ring.size {
-    invariant are_placed(suspects, @layout)
+    invariant are_placed(suspects, @layout), has_grown(old suspects, suspects)
+    invariant position < ring.size
+    invariant every p in 0..position { @has_cleared(ring[p].at, suspects) }
+
+    spec earlier = suspects
 
     (holder, ahead) = (ring[position], ring[position + 1..])
     passed = if holder.link(@side) == u64(ahead[0].at) {
@@ -199,6 +254,19 @@ fn Walk.follow(self, ring: [Node], edit suspects: List<Suspect>) {
       @go_along(detour, ahead, edit suspects)
     } else {
       @weigh_lone_link(holder, ahead, edit suspects)
+    }
+
+    prove @has_judged(holder.at, ahead, passed, suspects)
+    prove @has_cleared(holder.at, suspects) by {
+      judged_is_cleared(self, ring, position, passed, suspects)
+    }
+
+    prove every p in 0..position { @has_cleared(ring[p].at, suspects) } by {
+      stays_cleared(self, ring[p].at, earlier, suspects)
+    }
+
+    prove every p in position + 1..position + 1 + passed { is_suspected(suspects, ring[p].at) } by {
+      prove ring[p] == ahead[p - position - 1]
     }
 
     position += 1 + passed
@@ -213,13 +281,20 @@ fn Walk.go_along(self, first: Detour, ahead: [Node], edit suspects: List<Suspect
   proved require @is_rest(ahead), @is_detour(first, ahead), are_placed(suspects, @layout)
   claim never panics
   claim terminates
-  claim result < ahead.size, are_placed(suspects, @layout)
+  claim result < ahead.size, are_placed(suspects, @layout), has_grown(old suspects, suspects)
+  claim result >= first.passed, every node in ahead[..result] { is_suspected(suspects, node.at) }
+  claim if first.target is :used_block(_) { is_suspected(suspects, first.to) }
 
   var detour = first, passed: Size = 0
   loop {
     invariant passed < ahead.size
       and @is_detour(detour, ahead[passed..])
       and are_placed(suspects, @layout)
+    invariant has_grown(old suspects, suspects),
+      every p in 0..passed { is_suspected(suspects, ahead[p].at) }
+    invariant (detour == first and passed == 0)
+      or (passed >= first.passed
+        and if first.target is :used_block(_) { is_suspected(suspects, first.to) })
     decreases @distance_left(detour.to)
 
     @believe(detour, ahead[passed..], edit suspects)
@@ -234,7 +309,8 @@ fn Walk.go_along(self, first: Detour, ahead: [Node], edit suspects: List<Suspect
 fn Walk.weigh_lone_link(self, holder: Node, ahead: [Node], edit suspects: List<Suspect>) -> Size {
   proved require @is_rest(ahead), @is_node(holder), are_placed(suspects, @layout)
   claim never panics
-  claim result < ahead.size, are_placed(suspects, @layout)
+  claim result < ahead.size, are_placed(suspects, @layout), has_grown(old suspects, suspects)
+  claim @has_judged(holder.at, ahead, result, suspects)
 
   var passed: Size = 0, is_excused = false
   if @detour(holder.at, ahead) is some(detour) and @is_credible_alone(detour) {
@@ -245,8 +321,7 @@ fn Walk.weigh_lone_link(self, holder: Node, ahead: [Node], edit suspects: List<S
   }
 
   if not is_excused {
-    problem = Problem.bad_link(@side, holder.link(@side), ahead[0].at)
-    suspects.push(Suspect { at: holder.at, problem })
+    accuse(edit suspects, holder.at, :bad_link(@side, holder.link(@side), ahead[0].at))
   }
 
   passed
@@ -262,12 +337,18 @@ fn Walk.is_credible_alone(self, detour: Detour) -> Bool {
 fn Walk.believe(self, detour: Detour, ahead: [Node], edit suspects: List<Suspect>) {
   proved require @is_rest(ahead), @is_detour(detour, ahead), are_placed(suspects, @layout)
   claim never panics
-  claim are_placed(suspects, @layout)
+  claim are_placed(suspects, @layout), has_grown(old suspects, suspects)
+  claim every p in 0..detour.passed { is_suspected(suspects, ahead[p].at) }
+  claim if detour.target is :used_block(_) { is_suspected(suspects, detour.to) }
 
-  for node in ahead[..detour.passed] { suspects.push(Suspect { at: node.at, problem: :unlisted }) }
-  if detour.target is :used_block(_) {
-    suspects.push(Suspect { at: detour.to, problem: :still_listed })
+  for n in 0..detour.passed {
+    invariant are_placed(suspects, @layout), has_grown(old suspects, suspects)
+    invariant every p in 0..n { is_suspected(suspects, ahead[p].at) }
+
+    accuse(edit suspects, ahead[n].at, :unlisted)
   }
+
+  if detour.target is :used_block(_) { accuse(edit suspects, detour.to, :still_listed) }
 }
 
 inline fn Walk.returned_detour(self, from: Size, ahead: [Node]) -> Detour? {
@@ -280,7 +361,7 @@ fn Walk.detour(self, from: Size, ahead: [Node]) -> Detour? {
   claim never panics
   claim if result is some(detour) {
     @is_detour(detour, ahead)
-      and @is_onward(from, detour.to)
+      and offers.is_onward(from, detour.to, @side)
       and header.link(@heap, from, @side) == u64(detour.to)
   }
 

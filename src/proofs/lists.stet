@@ -64,18 +64,206 @@ spec fn Walk.is_ring(self, ring: [Node]) -> Bool {
     }
 }
 
-spec fn Walk.is_onward(self, from: Size, to: Size) -> Bool {
-  from < header_size or to == @root() or comes_before(from, to, @side)
+spec fn Walk.is_detour(self, detour: Detour, ahead: [Node]) -> Bool {
+  detour.passed < ahead.size
+    and detour.to < max_heap_size
+    and @stops_by(detour.to, ahead, detour.passed)
+    and match detour.target {
+      :later_node => ahead[detour.passed].at == detour.to
+      :used_block(_) => @layout.has_block_at(detour.to)
+      :lost_block => detour.to >= header_size and offers.is_lost(@heap, @layout, detour.to)
+    }
 }
 
-spec fn Walk.is_detour(self, detour: Detour, ahead: [Node]) -> Bool {
-  detour.passed < ahead.size and detour.to < max_heap_size and match detour.target {
-    :later_node => ahead[detour.passed].at == detour.to
-    :used_block(_) => @layout.has_block_at(detour.to)
-    :lost_block => detour.to >= header_size
-  }
+// Whether a link to `to` passes over no more than that many of the nodes ahead.
+spec fn Walk.stops_by(self, to: Int, ahead: [Node], passed: Size) -> Bool {
+  passed + 1 >= ahead.size or not offers.is_onward(ahead[passed].at, to, @side)
 }
 
 spec fn Walk.distance_left(self, at: Size) -> Int {
   if at < header_size { 0 } else if @side is :next { max_heap_size - at } else { at }
+}
+
+spec fn is_suspected(suspects: [Suspect], at: Int) -> Bool {
+  opaque
+  any suspect in suspects { suspect.at == at }
+}
+
+spec fn has_grown(before: [Suspect], after: [Suspect]) -> Bool {
+  every at: Size {
+    if is_suspected(before, at) { is_suspected(after, at) }
+  }
+}
+
+// Whether a link may lead there, once the suspects are doubted.
+spec fn Walk.may_lead(self, from: Size, to: u64, suspects: [Suspect]) -> Bool {
+  to == @root()
+    or (offers.is_onward(from, to, @side)
+      and to < max_heap_size
+      and (@layout.is_listed_at(to, @list)
+        or offers.is_lost(@heap, @layout, to)
+        or (@layout.has_block_at(to) and is_suspected(suspects, to))))
+}
+
+// Whether a step has dealt with the link of the node at `from`, and with the nodes that it skipped.
+spec fn Walk.has_judged(
+  self,
+  from: Size,
+  ahead: [Node],
+  passed: Size,
+  suspects: [Suspect],
+) -> Bool {
+  passed < ahead.size
+    and (every p in 0..passed { is_suspected(suspects, ahead[p].at) })
+    and (is_suspected(suspects, from)
+      or (header.link(@heap, from, @side) is some(to)
+        and @may_lead(from, to, suspects)
+        and @stops_by(to, ahead, passed)))
+}
+
+// Whether a node is a suspect, or else its link will lead on once the suspects are doubted.
+spec fn Walk.has_cleared(self, from: Size, suspects: [Suspect]) -> Bool {
+  opaque
+  if is_suspected(suspects, from) { return true }
+  to = header.link(@heap, from, @side) else return false
+  @may_lead(from, to, suspects) and every i in 1..@layout.span_count() {
+    at = @layout.span(i).start
+    if @layout.is_on(i, @list) and offers.is_between(from, at, to, @side) {
+      is_suspected(suspects, at)
+    }
+  }
+}
+
+spec fn Walk.has_cleared_all(self, suspects: [Suspect]) -> Bool {
+  @has_cleared(@root(), suspects) and every i in 1..@layout.span_count() {
+    if @layout.is_on(i, @list) { @has_cleared(@layout.span(i).start, suspects) }
+  }
+}
+
+spec fn is_checked(heap: [u8], layout: Layout, list: ListNumber, suspects: [Suspect]) -> Bool {
+  opaque
+  Walk { heap, layout, list, side: :next }.has_cleared_all(suspects)
+    and Walk { heap, layout, list, side: :previous }.has_cleared_all(suspects)
+    and every i in 1..layout.span_count() {
+      at = layout.span(i).start
+      if layout.is_on(i, list) {
+        is_suspected(suspects, at) or offers.is_linked_back_to(heap, at)
+      }
+    }
+}
+
+// Whether `after` is `before` with just the suspects doubted.
+spec fn has_doubted(before: Layout, after: Layout, suspects: [Suspect]) -> Bool {
+  after.only_doubts(before) and every i in 1..before.span_count() {
+    after.span(i).kind
+      == if is_suspected(suspects, before.span(i).start) { :doubtful } else { before.span(i).kind }
+  }
+}
+
+proof fn judged_is_cleared(
+  walk: Walk,
+  ring: [Node],
+  position: Size,
+  passed: Size,
+  suspects: [Suspect],
+) {
+  require walk.is_ring(ring), position + 1 < ring.size
+  require walk.has_judged(ring[position].at, ring[position + 1..], passed, suspects)
+  claim walk.has_cleared(ring[position].at, suspects)
+
+  from = ring[position].at
+  if not is_suspected(suspects, from) and header.link(walk.heap, from, walk.side) is some(to) {
+    prove every p in 1..ring.size - 1 {
+      if offers.is_between(from, ring[p].at, to, walk.side) { is_suspected(suspects, ring[p].at) }
+    } by {
+      prove ring[p] == ring[1..][p - 1]
+      prove position == 0 or ring[position] == ring[1..][position - 1]
+      prove ring[position + 1 + passed] == ring[1..][position + passed]
+      prove position < p <= position + passed
+      prove ring[p] == ring[position + 1..][p - position - 1]
+    }
+  }
+}
+
+proof fn stays_cleared(walk: Walk, from: Size, before: [Suspect], after: [Suspect]) {
+  require walk.has_cleared(from, before), has_grown(before, after)
+  claim walk.has_cleared(from, after)
+}
+
+proof fn all_stay_cleared(walk: Walk, before: [Suspect], after: [Suspect]) {
+  require walk.has_cleared_all(before), has_grown(before, after)
+  claim walk.has_cleared_all(after)
+
+  stays_cleared(walk, walk.root(), before, after)
+  prove every i in 1..walk.layout.span_count() {
+    if walk.layout.is_on(i, walk.list) { walk.has_cleared(walk.layout.span(i).start, after) }
+  } by {
+    stays_cleared(walk, walk.layout.span(i).start, before, after)
+  }
+}
+
+proof fn stays_checked(
+  heap: [u8],
+  layout: Layout,
+  list: ListNumber,
+  before: [Suspect],
+  after: [Suspect],
+) {
+  require is_checked(heap, layout, list, before), has_grown(before, after)
+  claim is_checked(heap, layout, list, after)
+
+  all_stay_cleared(Walk { heap, layout, list, side: :next }, before, after)
+  all_stay_cleared(Walk { heap, layout, list, side: :previous }, before, after)
+}
+
+proof fn cleared_leads_on(walk: Walk, after: Layout, from: Size, suspects: [Suspect]) {
+  require has_doubted(walk.layout, after, suspects)
+  require walk.has_cleared(from, suspects), not is_suspected(suspects, from)
+  claim offers.leads_on(walk.heap, after, walk.list, walk.side, from)
+
+  prove every i in 1..after.span_count() {
+    after.is_on(i, walk.list)
+      == (walk.layout.is_on(i, walk.list) and not is_suspected(suspects, after.span(i).start))
+  }
+}
+
+proof fn checked_is_safe(heap: [u8], layout: Layout, after: Layout, suspects: [Suspect]) {
+  require has_doubted(layout, after, suspects)
+  require every list in 0..list_count { is_checked(heap, layout, list, suspects) }
+  claim offers.are_safe(heap, after)
+  claim if suspects.is_empty() { offers.roots_lead_on(heap, after) }
+
+  prove every list in 0..list_count, i in 1..after.span_count() {
+    if after.is_on(i, list) {
+      at = after.span(i).start
+      offers.is_linked_back_to(heap, at)
+        and offers.leads_on(heap, after, list, :next, at)
+        and offers.leads_on(heap, after, list, :previous, at)
+    }
+  } by {
+    prove layout.is_on(i, list) and is_checked(heap, layout, list, suspects)
+    cleared_leads_on(Walk { heap, layout, list, side: :next }, after, after.span(i).start, suspects)
+    cleared_leads_on(
+      Walk { heap, layout, list, side: :previous },
+      after,
+      after.span(i).start,
+      suspects,
+    )
+  }
+
+  if suspects.is_empty() {
+    prove every list in 0..list_count {
+      offers.leads_on(heap, after, list, :next, header.root(list))
+        and offers.leads_on(heap, after, list, :previous, header.root(list))
+    } by {
+      prove is_checked(heap, layout, list, suspects)
+      cleared_leads_on(Walk { heap, layout, list, side: :next }, after, header.root(list), suspects)
+      cleared_leads_on(
+        Walk { heap, layout, list, side: :previous },
+        after,
+        header.root(list),
+        suspects,
+      )
+    }
+  }
 }

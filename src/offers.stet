@@ -1,0 +1,66 @@
+// Says what has to be true of a block before it's offered as free space, for claims to use. These
+// are about the harm of handing out live data, and don't say how the lists are checked.
+import ./blocks { header_size, max_heap_size }
+import ./header { ListNumber, Side, link, list_count, root }
+import ./layout { Layout }
+
+// Whether the snapshot's links bear out every block that the layout calls free.
+pub spec fn are_safe(heap: [u8], layout: Layout) -> Bool {
+  every list in 0..list_count, i in 1..layout.span_count() {
+    if layout.is_on(i, list) {
+      at = layout.span(i).start
+      is_linked_back_to(heap, at)
+        and leads_on(heap, layout, list, :next, at)
+        and leads_on(heap, layout, list, :previous, at)
+    }
+  }
+}
+
+// Whether every root's links agree with the layout.
+pub spec fn roots_lead_on(heap: [u8], layout: Layout) -> Bool {
+  every list in 0..list_count {
+    leads_on(heap, layout, list, :next, root(list))
+      and leads_on(heap, layout, list, :previous, root(list))
+  }
+}
+
+// Whether one of a node's two neighbors agrees that it's on a list.
+pub spec fn is_linked_back_to(heap: [u8], at: Size) -> Bool {
+  (link(heap, at, :next) is some(to)
+      and to < max_heap_size
+      and link(heap, Int(to), :previous) == u64(at))
+    or (link(heap, at, :previous) is some(to)
+      and to < max_heap_size
+      and link(heap, Int(to), :next) == u64(at))
+}
+
+// Whether a link leads to the list's root, or else onward to one of its free blocks or to a place
+// that's lost. So it doesn't lead into a sound block that's in use. Nor may it pass over any of the
+// list's free blocks.
+pub spec fn leads_on(heap: [u8], layout: Layout, list: ListNumber, side: Side, from: Size) -> Bool {
+  to = link(heap, from, side) else return false
+  (to == root(list)
+      or (is_onward(from, to, side)
+        and (layout.is_listed_at(to, list) or is_lost(heap, layout, to))))
+    and every i in 1..layout.span_count() {
+      if layout.is_on(i, list) { not is_between(from, layout.span(i).start, to, side) }
+    }
+}
+
+// Whether a list that's followed on this side would come to `to` after `from`. It starts and ends
+// at a root.
+pub spec fn is_onward(from: Int, to: Int, side: Side) -> Bool {
+  from < header_size or to < header_size or if side is :next { from < to } else { from > to }
+}
+
+pub spec fn is_between(from: Int, at: Int, to: Int, side: Side) -> Bool {
+  is_onward(from, at, side) and is_onward(at, to, side)
+}
+
+// Whether an offset is in a doubtful span, or in a part of the heap that was cut off.
+pub spec fn is_lost(heap: [u8], layout: Layout, at: Int) -> Bool {
+  (heap.size <= at and header.declared_size(heap) is some(size) and at < size)
+    or any i in 1..layout.span_count() {
+      layout.span(i).kind is :doubtful and layout.span(i).start <= at < layout.span(i).end
+    }
+}
