@@ -8,6 +8,7 @@
 // the work linear, however many chains there are and however they overlap.
 import parallel
 import ./blocks { Block, grain, header_size, max_heap_size }
+import ./format { is_filled_from }
 import ./header
 import ./layout { Layout }
 import ./prefix_max { PrefixMax }
@@ -32,6 +33,9 @@ pub fn survey(heap: [u8], min_length: MinLength) -> Survey {
   claim terminates
   claim result.layout.size() == heap.size, result.layout.is_borne_out_by(heap)
 
+  // If blocks fill the heap, they're all trusted, whatever stale tags they hold.
+  claim if is_filled_from(heap, header_size) { result.layout.is_all_sound() }
+
   last_boundary = heap.size / grain * grain
   forward = walk_forward(heap, header_size)
   if forward.end == last_boundary {
@@ -51,8 +55,13 @@ pub fn survey(heap: [u8], min_length: MinLength) -> Survey {
 }
 
 fn walk_forward(heap: [u8], start: Size) -> Chain {
+  claim result.start == start, result.reach_end >= result.end
+  claim if is_filled_from(heap, start) { result.end == heap.size }
+
   var end = start, length: Size = 0
   while blocks.starting_at(heap, end) is some(block) {
+    invariant if is_filled_from(heap, start) { is_filled_from(heap, end) }
+
     prefetch_beyond(heap, block)
     end = block.end
     length += 1
@@ -139,18 +148,35 @@ fn classify(heap: [u8], chains: [Chain]) -> Layout {
   claim never panics
   claim result.size() == heap.size, result.is_borne_out_by(heap)
 
+  claim if is_one_chain(heap, chains) { result.is_all_sound() }
+
   // ceilings[i] is the lowest offset that any chain after chain i reaches.
   var ceilings = List.filled(chains.size, heap.size)
-  for i in reverse 1..chains.size { ceilings[i - 1] = min(ceilings[i], chains[i].reach_start) }
+  for i in reverse 1..chains.size {
+    invariant if chains.size == 1 { ceilings[0] == heap.size }
+
+    ceilings[i - 1] = min(ceilings[i], chains[i].reach_start)
+  }
 
   var layout = Layout.new(), floor: Size = header_size
   for i, chain in chains {
     invariant layout.size() <= floor
+    invariant if is_one_chain(heap, chains) {
+      layout.is_all_sound()
+        and if i == 0 {
+          floor == header_size and ceilings[0] == heap.size
+        } else {
+          layout.size() == heap.size
+        }
+    }
 
     var at = chain.start
     limit = min(chain.reach_end, ceilings[i])
     while blocks.starting_at(heap, at) is some(block) and block.end <= limit {
       invariant layout.size() <= max(floor, min(at, limit))
+      invariant if is_one_chain(heap, chains) {
+        layout.is_all_sound() and layout.size() == at and is_filled_from(heap, at)
+      }
 
       if block.start >= floor {
         layout.extend_to(block.start, :doubtful)
@@ -166,4 +192,11 @@ fn classify(heap: [u8], chains: [Chain]) -> Layout {
 
   layout.extend_to(heap.size, :doubtful)
   layout
+}
+
+spec fn is_one_chain(heap: [u8], chains: [Chain]) -> Bool {
+  chains.size == 1
+    and chains[0].start == header_size
+    and chains[0].reach_end >= heap.size
+    and is_filled_from(heap, header_size)
 }

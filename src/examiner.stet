@@ -3,6 +3,7 @@ import ./blocks { header_size, max_heap_size }
 import ./chains { Chain, MinLength }
 import ./culprits
 import ./findings { Finding }
+import ./format
 import ./header
 import ./layout { Layout }
 import ./lists
@@ -25,6 +26,10 @@ pub fn examine(heap: [u8], min_length: MinLength = chains.default_min_length) ->
   claim if succeeds { result.layout.size() == heap.size }
   claim if succeeds { result.layout.is_borne_out_by(heap) }
 
+  // There are no findings just if the heap is undamaged, and then all of it is sound.
+  claim if succeeds { result.findings.is_empty() == format.is_undamaged(heap) }
+  claim if succeeds and result.findings.is_empty() { result.layout.is_all_sound() }
+
   // Whatever a finding objects to is doubtful, and nothing is doubtful without a finding.
   claim if succeeds {
     every finding in result.findings { finding.is_heeded_by(result.layout) }
@@ -41,6 +46,12 @@ pub fn examine(heap: [u8], min_length: MinLength = chains.default_min_length) ->
   survey = chains.survey(heap, min_length)
   var layout = take survey.layout
   var found = check_header(heap) + explain_gaps(heap, layout)
+  prove if layout.is_all_sound() {
+    format.is_undamaged(heap) == (header.is_whole(heap) and layout.is_linked_in(heap))
+  } by {
+    format.undamaged_if_linked(heap, layout)
+  }
+
   found.append(lists.check(heap, edit layout))
   found.sort_by_int(finding => finding.start)
   Examination { layout, forward: survey.forward, backward: survey.backward, findings: found }
@@ -55,6 +66,7 @@ spec fn explains(found: [Finding], layout: Layout) -> Bool {
 fn check_header(heap: [u8]) -> List<Finding> {
   require heap.size >= header_size
   claim every finding in result { finding.start < finding.end <= header_size }
+  claim result.is_empty() == header.is_whole(heap)
 
   var found = List<Finding>()
   if not heap.starts_with(header.signature) {
@@ -75,6 +87,7 @@ fn explain_gaps(heap: [u8], layout: Layout) -> List<Finding> {
   claim never panics
   claim every finding in result { finding.is_heeded_by(layout) }
   claim explains(result, layout)
+  claim result.is_empty() == layout.is_all_sound()
 
   var found = List<Finding>()
   for index in 0..layout.span_count() {

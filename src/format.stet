@@ -4,6 +4,10 @@ import ./header { ListNumber, are_neighbors, list_count, root }
 import ./layout { Layout }
 
 pub spec fn is_undamaged(heap: [u8]) -> Bool {
+  claim if result { is_filled_from(heap, header_size) } by {
+    prove if result { is_listed_from(heap, header_size, 0, root(0)) }
+  }
+
   header_size <= heap.size <= max_heap_size
     and header.is_whole(heap)
     and every list in 0..list_count { is_listed_from(heap, header_size, list, root(list)) }
@@ -14,6 +18,7 @@ pub spec fn is_undamaged(heap: [u8]) -> Bool {
 spec fn is_listed_from(heap: [u8], at: Size, list: ListNumber, last: Size) -> Bool {
   require at <= heap.size <= max_heap_size, last < max_heap_size
   decreases heap.size - at
+  claim if result { is_filled_from(heap, at) }
 
   if at == heap.size { return are_neighbors(heap, last, root(list)) }
   block = blocks.starting_at(heap, at) else return false
@@ -22,6 +27,15 @@ spec fn is_listed_from(heap: [u8], at: Size, list: ListNumber, last: Size) -> Bo
   } else {
     is_listed_from(heap, block.end, list, last)
   }
+}
+
+// Whether blocks fill the heap from `at` to its end.
+pub spec fn is_filled_from(heap: [u8], at: Size) -> Bool {
+  decreases max(heap.size - at, 0)
+  claim if result and at % 16 == 0 { heap.size % 16 == 0 }
+
+  if at >= heap.size or heap.size > max_heap_size { return at == heap.size }
+  blocks.starting_at(heap, at) is some(block) and is_filled_from(heap, block.end)
 }
 
 // A heap with a layout's tags is undamaged just if it has a whole header and that layout's lists.

@@ -41,7 +41,13 @@ pub fn check(heap: [u8], edit layout: Layout) -> List<Finding> {
   }
 
   claim offers.are_safe(heap, layout)
-  claim if result.is_empty() { offers.roots_lead_on(heap, layout) }
+
+  // Where the tags and the header are whole, there are no findings just if the lists are exact.
+  claim if (old layout).is_all_sound() and header.is_whole(heap) {
+    result.is_empty() == (old layout).is_linked_in(heap)
+  }
+
+  claim if result.is_empty() { layout == old layout }
 
   var suspects = List<Suspect>(), rings = expected_rings(heap, layout)
   for list in 0..list_count {
@@ -52,6 +58,8 @@ pub fn check(heap: [u8], edit layout: Layout) -> List<Finding> {
     }
 
     invariant every done in 0..list { is_checked(heap, layout, done, suspects) }
+
+    invariant if layout.is_linked_in(heap) { suspects.is_empty() }
 
     spec earlier = suspects
     check_ring(heap, layout, list, edit rings[list], edit suspects)
@@ -64,6 +72,12 @@ pub fn check(heap: [u8], edit layout: Layout) -> List<Finding> {
   spec accused = suspects
   found = doubt_all(suspects, edit layout)
   proof checked_is_safe(heap, trusted, layout, accused)
+  prove if found.is_empty() and layout.is_all_sound() and header.is_whole(heap) {
+    layout.is_linked_in(heap)
+  } by {
+    safe_is_linked(heap, layout)
+  }
+
   found
 }
 
@@ -116,16 +130,20 @@ fn check_ring(
   claim never panics
   claim are_placed(suspects, layout), has_grown(old suspects, suspects)
   claim is_checked(heap, layout, list, suspects)
+  claim if layout.is_linked_in(heap) { suspects == old suspects }
 
   forward = Walk { heap, layout, list, side: :next }
   backward = Walk { heap, layout, list, side: :previous }
+  prove if layout.is_linked_in(heap) { is_exact(ring, :next) } by { linked_is_exact(forward, ring) }
   forward.follow(ring, edit suspects)
   spec halfway = suspects
   ring.reverse()
+  prove if layout.is_linked_in(heap) { is_exact(ring, :previous) }
   backward.follow(ring, edit suspects)
   spec walked = suspects
   for position in 1..ring.size - 1 {
     invariant are_placed(suspects, layout), has_grown(walked, suspects)
+    invariant if layout.is_linked_in(heap) { suspects == walked }
     invariant every p in 1..position {
       is_suspected(suspects, ring[p].at) or offers.is_linked_back_to(heap, ring[p].at)
     }
@@ -179,6 +197,7 @@ fn doubt_all(take suspects: List<Suspect>, edit layout: Layout) -> List<Finding>
 
   claim has_doubted(old layout, layout, old suspects)
   claim result.is_empty() == (old suspects).is_empty()
+  claim if result.is_empty() { layout == old layout }
 
   spec before = layout
   spec accused = suspects
@@ -195,6 +214,7 @@ fn doubt_all(take suspects: List<Suspect>, edit layout: Layout) -> List<Finding>
 
   for n in roots..suspects.size {
     invariant found.is_empty() == (n == 0)
+    invariant if n == 0 { layout == before }
     invariant every i in 1..layout.span_count() {
       layout.span(i).kind
         == if any k in roots..n { suspects[k].at == layout.span(i).start } {
@@ -238,11 +258,13 @@ fn Walk.follow(self, ring: [Node], edit suspects: List<Suspect>) {
   claim terminates
   claim are_placed(suspects, @layout), has_grown(old suspects, suspects)
   claim @has_cleared_all(suspects)
+  claim if is_exact(ring, @side) { suspects == old suspects }
 
   var position: Size = 0
   while position + 1 < ring.size {
     invariant are_placed(suspects, @layout), has_grown(old suspects, suspects)
     invariant position < ring.size
+    invariant if is_exact(ring, @side) { suspects == old suspects }
     invariant every p in 0..position { @has_cleared(ring[p].at, suspects) }
 
     spec earlier = suspects

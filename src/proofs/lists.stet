@@ -267,3 +267,84 @@ proof fn checked_is_safe(heap: [u8], layout: Layout, after: Layout, suspects: [S
     }
   }
 }
+
+// Whether each node of a ring in this side's order links to the one after it, which links back.
+spec fn is_exact(ring: [Node], side: Side) -> Bool {
+  every p in 1..ring.size {
+    ring[p - 1].link(side) == u64(ring[p].at)
+      and ring[p].link(side.opposite()) == u64(ring[p - 1].at)
+  }
+}
+
+proof fn linked_is_exact(walk: Walk, ring: [Node]) {
+  require walk.side is :next, walk.is_ring(ring), walk.layout.is_linked_in(walk.heap)
+  claim is_exact(ring, :next)
+
+  prove every p in 1..ring.size { header.are_neighbors(walk.heap, ring[p - 1].at, ring[p].at) } by {
+    if p == ring.size - 1 {
+      comes_just_before(walk, ring, p, walk.layout.span_count())
+    } else {
+      prove ring[p] == ring[1..][p - 1]
+      prove every i in 1..walk.layout.span_count() {
+        if walk.layout.span(i).start == ring[p].at and walk.layout.is_on(i, walk.list) {
+          header.are_neighbors(walk.heap, ring[p - 1].at, ring[p].at)
+        }
+      } by {
+        comes_just_before(walk, ring, p, i)
+      }
+    }
+  }
+
+  prove every p in 1..ring.size { is_copied_from(ring[p], walk.heap) } by {
+    prove ring[p] == ring[1..][p - 1]
+  }
+}
+
+// The node before span i on the list is the one before it in the ring.
+proof fn comes_just_before(walk: Walk, ring: [Node], p: Int, i: Int) {
+  require walk.side is :next, walk.is_ring(ring), 0 < p < ring.size
+  require if p == ring.size - 1 {
+    i == walk.layout.span_count()
+  } else {
+    walk.layout.is_on(i, walk.list) and walk.layout.span(i).start == ring[p].at
+  }
+
+  claim walk.layout.node_before(i, walk.list) == ring[p - 1].at
+
+  prove every q in 1..ring.size - 1 { walk.layout.is_listed_at(ring[q].at, walk.list) } by {
+    prove ring[q] == ring[1..][q - 1]
+  }
+
+  prove every r in 1..ring.size - 1, q in 1..r { ring[q].at < ring[r].at } by {
+    prove ring[q] == ring[1..][q - 1] and ring[r] == ring[1..][r - 1]
+  }
+}
+
+// Where nothing is lost, a link that leads on can only lead to the very next node.
+proof fn safe_is_linked(heap: [u8], layout: Layout) {
+  require heap.size == layout.size(), layout.is_all_sound(), header.is_whole(heap)
+  require offers.are_safe(heap, layout), offers.roots_lead_on(heap, layout)
+  claim layout.is_linked_in(heap)
+
+  prove every list in 0..list_count, i in 1..layout.span_count() {
+    layout.is_joined_in(heap, i, list)
+  } by {
+    if layout.is_on(i, list) { safe_is_joined(heap, layout, list, i) }
+  }
+
+  prove every list in 0..list_count { layout.is_closed_in(heap, list) } by {
+    safe_is_joined(heap, layout, list, layout.span_count())
+  }
+}
+
+proof fn safe_is_joined(heap: [u8], layout: Layout, list: ListNumber, i: Int) {
+  require heap.size == layout.size(), layout.is_all_sound(), header.is_whole(heap)
+  require offers.are_safe(heap, layout), offers.roots_lead_on(heap, layout)
+  require i == layout.span_count() or layout.is_on(i, list)
+  claim header.are_neighbors(heap, layout.node_before(i, list), layout.node(i, list))
+
+  prove every at: u64 { not offers.is_lost(heap, layout, at) }
+  prove offers.leads_on(heap, layout, list, :next, layout.node_before(i, list))
+  prove offers.leads_on(heap, layout, list, :previous, layout.node(i, list))
+  prove header.link(heap, layout.node_before(i, list), :next) == u64(layout.node(i, list))
+}
