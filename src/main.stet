@@ -8,6 +8,7 @@ import ./chains
 import ./damage { Damage }
 import ./examiner
 import ./findings { address }
+import ./format { is_undamaged }
 import ./repair { repair }
 import ./report
 import ./sample
@@ -46,6 +47,25 @@ type Failure = bad_input(Text) | write_failed(Text)
 
 // Returns the exit code, which is 1 if there are findings.
 fn examine_snapshot(snapshot: Path, options: ExamineOptions) -> u8 {
+  claim never panics
+
+  // The exit code is 0 just if the snapshot is undamaged.
+  claim if succeeds {
+    last io.read(_, _) returned bytes and (result == 0) == is_undamaged(bytes)
+  }
+
+  // The copy is an undamaged heap, and it's identical if the snapshot was one already.
+  claim before io.save(_, saved, _) {
+    is_undamaged(saved)
+      and last io.read(_, _) returned bytes
+      and if is_undamaged(bytes) { saved == bytes }
+  }
+
+  // The copy is made if it's asked for. Nothing else is written, and never over the snapshot.
+  claim if succeeds and options.repair is not none { io.save returned _ }
+  claim before io.save(path, _, _) { io.is_same_file(snapshot, path) returned false }
+  claim never uses files except [io.is_same_file, io.read, io.save]
+
   copy_path = options.repair?.path()
   var heap = read_snapshot(snapshot, copy_path) catch io.Error(e) { fail Failure.bad_input("{e}") }
   examination = examiner.examine(heap, options.min_chain) catch e {

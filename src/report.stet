@@ -53,6 +53,10 @@ fn walk_line(direction: Str, walk: Chain, stop: Size, goal: Size) -> Text {
 fn totals(layout: Layout) -> Text {
   var spans = [0; 5], bytes = [0; 5]
   for index in 0..layout.span_count() {
+    invariant spans.all(n => 0 <= n <= index), spans.sum() == index
+    invariant bytes.all(n => n >= 0),
+      bytes.sum() == if index == 0 { 0 } else { layout.span(index - 1).end }
+
     span = layout.span(index)
     spans[row_of(span.kind)] += 1
     bytes[row_of(span.kind)] += span.size()
