@@ -35,6 +35,13 @@ pub fn is_possible(start: Int, end: Int, state: State) -> Bool {
     and end - start >= state.min_size
 }
 
+// Returns where a snapshot of this size ends in the repaired copy.
+pub fn padded(size: Size) -> Int {
+  claim never panics
+
+  size.round_up(grain)
+}
+
 pub fn Block.size(self) -> Size { @end - @start }
 
 // Returns the offset of the foot. The head is at the block's start.

@@ -1,5 +1,5 @@
 // Says what an undamaged heap is, for claims to use. It follows "The heap" in README.md.
-import ./blocks { header_size, max_heap_size }
+import ./blocks { header_size, max_heap_size, padded }
 import ./header { ListNumber, are_neighbors, list_count, root }
 import ./layout { Layout }
 
@@ -60,7 +60,7 @@ proof fn listed_as_laid_out(heap: [u8], layout: Layout, index: Int, list: ListNu
   decreases layout.span_count() - index
   claim is_listed_from(
     heap,
-    layout.span(index - 1).end.round_up(16),
+    padded(layout.span(index - 1).end),
     list,
     layout.node_before(index, list),
   ) == is_linked_from(heap, layout, index, list)

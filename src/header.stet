@@ -48,7 +48,7 @@ pub fn list_for(block: Block) -> ListNumber {
 pub fn root(list: ListNumber) -> Size { first_root + list * root_size }
 
 // Returns the offset at which a node, which is a root or a block, keeps one of its links.
-pub fn link_field(node: Size, side: Side) -> Size {
+pub fn link_field(node: Size, side: Side) -> Int {
   if node < header_size { node + side.offset } else { node + tag_size + side.offset }
 }
 

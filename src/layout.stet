@@ -1,6 +1,6 @@
 // A layout says what each byte of a snapshot is. It only stores where each span ends, since the
 // next one starts there, so it has no way to skip a byte or to count one twice.
-import ./blocks { Block, State, grain, header_size, max_heap_size }
+import ./blocks { Block, State, grain, header_size, max_heap_size, padded }
 import ./header { ListNumber }
 
 pub type Kind = header | sound(State) | doubtful
@@ -113,12 +113,12 @@ pub spec fn Layout.copied_block(self, index: Int) -> Block {
   require 0 < index < @span_count()
 
   span = @span(index)
-  @block(index) else Block { start: span.start, end: span.end.round_up(grain), state: :fenced }
+  @block(index) else Block { start: span.start, end: padded(span.end), state: :fenced }
 }
 
 // Whether the heap's blocks are just the layout's spans, with the doubtful ones fenced off.
 pub spec fn Layout.is_tagged_in(self, heap: [u8]) -> Bool {
-  heap.size == @size().round_up(grain)
+  heap.size == padded(@size())
     and every i in 1..@span_count() { blocks.has_tags(heap, @copied_block(i)) }
 }
 

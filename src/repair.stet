@@ -1,7 +1,7 @@
 // Turns a snapshot into an undamaged heap, going by its layout alone.
 part proofs/repair
 
-import ./blocks { Block, grain, header_size }
+import ./blocks { Block, grain, header_size, padded }
 import ./format
 import ./header { ListNumber, Side, list_count }
 import ./layout { Layout, Span }
@@ -37,7 +37,7 @@ pub fn repair(edit heap: List<u8>, layout: Layout) {
     format.undamaged_if_linked(heap, layout)
   }
 
-  heap.grow_to(heap.size.round_up(grain), 0)
+  heap.grow_to(padded(heap.size), 0)
   fence_off(edit heap, layout)
   spec fenced = heap
   relink(edit heap, layout)
@@ -78,8 +78,7 @@ spec fn is_kept(span: Span, before: [u8], after: [u8]) -> Bool {
 
 spec fn is_in_fence_tag(span: Span, at: Int) -> Bool {
   span.kind is :doubtful
-    and (span.start <= at < span.start + 8
-      or span.end.round_up(grain) - 8 <= at < span.end.round_up(grain))
+    and (span.start <= at < span.start + 8 or padded(span.end) - 8 <= at < padded(span.end))
 }
 
 spec fn is_in_link(span: Span, at: Int) -> Bool {
@@ -87,7 +86,7 @@ spec fn is_in_link(span: Span, at: Int) -> Bool {
 }
 
 fn fence_off(edit heap: [u8], layout: Layout) {
-  proved require heap.size == layout.size().round_up(grain), layout.is_borne_out_by(heap)
+  proved require heap.size == padded(layout.size()), layout.is_borne_out_by(heap)
   claim never panics
   claim layout.is_tagged_in(heap)
   claim if layout.is_all_sound() { heap == old heap }
@@ -111,7 +110,7 @@ fn fence_off(edit heap: [u8], layout: Layout) {
     Span { start, end, kind } = layout.span(index)
     if kind is :doubtful {
       spec unfenced = heap
-      Block { start, end: end.round_up(grain), state: :fenced }.write_tags(edit heap)
+      Block { start, end: padded(end), state: :fenced }.write_tags(edit heap)
       prove every i in 1..layout.span_count() {
         if i != index and blocks.has_tags(unfenced, layout.copied_block(i)) {
           blocks.has_tags(heap, layout.copied_block(i))
@@ -124,7 +123,7 @@ fn fence_off(edit heap: [u8], layout: Layout) {
 }
 
 fn relink(edit heap: [u8], layout: Layout) {
-  proved require heap.size == layout.size().round_up(grain)
+  proved require heap.size == padded(layout.size())
   claim never panics
   claim header.is_whole(heap), layout.is_linked_in(heap)
   claim if header.is_whole(old heap) and layout.is_linked_in(old heap) { heap == old heap }
