@@ -148,19 +148,27 @@ fn classify(heap: [u8], chains: [Chain]) -> Layout {
   claim never panics
   claim result.size() == heap.size, result.is_borne_out_by(heap)
 
+  // No sound block lies within the reach of two chains, even in part.
+  claim is_undisputed(result, chains)
+
   claim if is_one_chain(heap, chains) { result.is_all_sound() }
 
   // ceilings[i] is the lowest offset that any chain after chain i reaches.
   var ceilings = List.filled(chains.size, heap.size)
   for i in reverse 1..chains.size {
     invariant if chains.size == 1 { ceilings[0] == heap.size }
+    invariant every k in max(i - 1, 0)..chains.size, j in k + 1..chains.size {
+      ceilings[k] <= chains[j].reach_start
+    }
 
     ceilings[i - 1] = min(ceilings[i], chains[i].reach_start)
   }
 
   var layout = Layout.new(), floor: Size = header_size
   for i, chain in chains {
-    invariant layout.size() <= floor
+    invariant layout.size() <= min(floor, heap.size), layout.size() % grain == 0
+    invariant layout.is_borne_out_by(heap)
+    invariant is_undisputed(layout, chains), every j in 0..i { chains[j].reach_end <= floor }
     invariant if is_one_chain(heap, chains) {
       layout.is_all_sound()
         and if i == 0 {
@@ -170,28 +178,69 @@ fn classify(heap: [u8], chains: [Chain]) -> Layout {
         }
     }
 
-    var at = chain.start
-    limit = min(chain.reach_end, ceilings[i])
-    while blocks.starting_at(heap, at) is some(block) and block.end <= limit {
-      invariant layout.size() <= max(floor, min(at, limit))
-      invariant if is_one_chain(heap, chains) {
-        layout.is_all_sound() and layout.size() == at and is_filled_from(heap, at)
-      }
-
-      if block.start >= floor {
-        layout.extend_to(block.start, :doubtful)
-        layout.extend_to(block.end, :sound(block.state))
-      }
-
-      prefetch_beyond(heap, block)
-      at = block.end
-    }
-
+    trust_chain(heap, chain.start, floor, min(chain.reach_end, ceilings[i]), edit layout)
     floor = max(floor, chain.reach_end)
   }
 
   layout.extend_to(heap.size, :doubtful)
   layout
+}
+
+// Adds the blocks of the chain at `start` that lie between `floor` and `limit`, as sound.
+fn trust_chain(heap: [u8], start: Size, floor: Size, limit: Size, edit layout: Layout) {
+  proved require heap.size <= max_heap_size,
+    layout.size() <= min(floor, heap.size),
+    layout.size() % grain == 0
+  proved require layout.is_borne_out_by(heap)
+  claim never panics
+  claim layout.size() <= min(max(floor, limit), heap.size), layout.size() % grain == 0
+  claim layout.is_borne_out_by(heap), has_only_trusted(old layout, layout, floor, limit)
+  claim if is_filled_from(heap, start)
+      and start == floor == (old layout).size()
+      and limit >= heap.size
+      and (old layout).is_all_sound() {
+    layout.is_all_sound() and layout.size() == heap.size
+  }
+
+  spec before = layout
+  var at = start
+  while blocks.starting_at(heap, at) is some(block) and block.end <= limit {
+    invariant layout.size() <= min(max(floor, min(at, limit)), heap.size),
+      layout.size() % grain == 0
+    invariant layout.is_borne_out_by(heap), has_only_trusted(before, layout, floor, limit)
+    invariant if is_filled_from(heap, start)
+        and start == floor == before.size()
+        and before.is_all_sound() {
+      layout.is_all_sound() and layout.size() == at >= floor and is_filled_from(heap, at)
+    }
+
+    if block.start >= floor {
+      layout.extend_to(block.start, :doubtful)
+      layout.extend_to(block.end, :sound(block.state))
+    }
+
+    prefetch_beyond(heap, block)
+    at = block.end
+  }
+}
+
+// Whether each sound span of `after` was there before, or else lies between `floor` and `limit`.
+spec fn has_only_trusted(before: Layout, after: Layout, floor: Size, limit: Size) -> Bool {
+  every i in 1..after.span_count() {
+    span = after.span(i)
+    span.kind is :doubtful
+      or (i < before.span_count() and span == before.span(i))
+      or (floor <= span.start and span.end <= limit)
+  }
+}
+
+spec fn is_undisputed(layout: Layout, chains: [Chain]) -> Bool {
+  every i in 1..layout.span_count(), b in 0..chains.size, a in 0..b {
+    span = layout.span(i)
+    if span.kind is :sound(_) {
+      chains[a].reach_end <= span.start or span.end <= chains[b].reach_start
+    }
+  }
 }
 
 spec fn is_one_chain(heap: [u8], chains: [Chain]) -> Bool {

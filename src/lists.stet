@@ -272,7 +272,7 @@ fn Walk.follow(self, ring: [Node], edit suspects: List<Suspect>) {
     (holder, ahead) = (ring[position], ring[position + 1..])
     passed = if holder.link(@side) == u64(ahead[0].at) {
       0
-    } else if @returned_detour(holder.at, ahead) is some(detour) {
+    } else if is_returned(@heap, holder.at, @side) and @detour(holder.at, ahead) is some(detour) {
       @go_along(detour, ahead, edit suspects)
     } else {
       @weigh_lone_link(holder, ahead, edit suspects)
@@ -321,8 +321,8 @@ fn Walk.go_along(self, first: Detour, ahead: [Node], edit suspects: List<Suspect
 
     @believe(detour, ahead[passed..], edit suspects)
     passed += detour.passed
-    if detour.target is :later_node { return passed }
-    detour = @returned_detour(detour.to, ahead[passed..]) else return passed
+    if detour.target is :later_node or not is_returned(@heap, detour.to, @side) { return passed }
+    detour = @detour(detour.to, ahead[passed..]) else return passed
   }
 }
 
@@ -371,10 +371,6 @@ fn Walk.believe(self, detour: Detour, ahead: [Node], edit suspects: List<Suspect
   }
 
   if detour.target is :used_block(_) { accuse(edit suspects, detour.to, :still_listed) }
-}
-
-inline fn Walk.returned_detour(self, from: Size, ahead: [Node]) -> Detour? {
-  if is_returned(@heap, from, @side) { @detour(from, ahead) } else { none }
 }
 
 // Returns none if the list can't go on where the link of the node at `from` leads.
