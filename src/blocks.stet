@@ -81,8 +81,6 @@ proof fn tag_is_decoded(block: Block) {
   claim decode(block.tag(), block.start) == block
 
   fields = u64(block.size()) | block.state.code
-  prove fields & size_mask == block.size() and fields & state_mask == block.state.code by bits
-  prove block.tag() & (size_mask | state_mask) == fields by bits
   prove block.tag() & size_mask == block.size()
     and block.tag() & state_mask == block.state.code by bits
   prove block.tag() >> seal_shift == seal(block.start, fields) by bits

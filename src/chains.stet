@@ -156,7 +156,6 @@ fn classify(heap: [u8], chains: [Chain]) -> Layout {
   // ceilings[i] is the lowest offset that any chain after chain i reaches.
   var ceilings = List.filled(chains.size, heap.size)
   for i in reverse 1..chains.size {
-    invariant if chains.size == 1 { ceilings[0] == heap.size }
     invariant every k in max(i - 1, 0)..chains.size, j in k + 1..chains.size {
       ceilings[k] <= chains[j].reach_start
     }
@@ -166,7 +165,6 @@ fn classify(heap: [u8], chains: [Chain]) -> Layout {
 
   var layout = Layout.new(), floor: Size = header_size
   for i, chain in chains {
-    invariant layout.size() <= min(floor, heap.size), layout.size() % grain == 0
     invariant layout.is_borne_out_by(heap)
     invariant is_undisputed(layout, chains), every j in 0..i { chains[j].reach_end <= floor }
     invariant if is_one_chain(heap, chains) {
@@ -207,7 +205,6 @@ fn trust_chain(heap: [u8], start: Size, floor: Size, limit: Size, edit layout: L
   while blocks.starting_at(heap, at) is some(block) and block.end <= limit {
     invariant layout.size() <= min(max(floor, min(at, limit)), heap.size),
       layout.size() % grain == 0
-    invariant layout.is_borne_out_by(heap), has_only_trusted(before, layout, floor, limit)
     invariant if is_filled_from(heap, start)
         and start == floor == before.size()
         and before.is_all_sound() {

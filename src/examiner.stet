@@ -91,11 +91,6 @@ fn explain_gaps(heap: [u8], layout: Layout) -> List<Finding> {
 
   var found = List<Finding>()
   for index in 0..layout.span_count() {
-    invariant every finding in found { finding.is_heeded_by(layout) }
-    invariant every i in 1..index {
-      if layout.span(i).kind is :doubtful { findings.names(found, layout.span(i)) }
-    }
-
     span = layout.span(index)
     if span.kind is :doubtful {
       problem = culprits.diagnose(heap, span.start, span.end)

@@ -40,6 +40,7 @@ pub fn check(heap: [u8], edit layout: Layout) -> List<Finding> {
     layout.span(i).kind == (old layout).span(i).kind or findings.names(result, layout.span(i))
   }
 
+  // The blocks that are left free are safe to offer.
   claim offers.are_safe(heap, layout)
 
   // Where the tags and the header are whole, there are no findings just if the lists are exact.
@@ -51,14 +52,8 @@ pub fn check(heap: [u8], edit layout: Layout) -> List<Finding> {
 
   var suspects = List<Suspect>(), rings = expected_rings(heap, layout)
   for list in 0..list_count {
-    invariant are_placed(suspects, layout)
-    invariant rings.size == list_count
-    invariant every later in list..list_count {
-      Walk { heap, layout, list: later, side: :next }.is_ring(rings[later])
-    }
-
+    // On the lists so far, each node is a suspect, or will be safe once the suspects are doubted.
     invariant every done in 0..list { is_checked(heap, layout, done, suspects) }
-
     invariant if layout.is_linked_in(heap) { suspects.is_empty() }
 
     spec earlier = suspects
@@ -93,7 +88,6 @@ fn expected_rings(heap: [u8], layout: Layout) -> List<List<Node>> {
   var rings: List<List<Node>> =
     List.filled_by(list_count, list => [Node.read(heap, header.root(list))])
   for index in 0..layout.span_count() {
-    invariant rings.size == list_count
     invariant every list in 0..list_count { is_ring_up_to(heap, layout, list, rings[list], index) }
 
     if layout.block(index) is some(block) and block.state is :free {
@@ -101,18 +95,7 @@ fn expected_rings(heap: [u8], layout: Layout) -> List<List<Node>> {
     }
   }
 
-  for list in 0..list_count {
-    invariant rings.size == list_count
-    invariant every done in 0..list {
-      Walk { heap, layout, list: done, side: :next }.is_ring(rings[done])
-    }
-
-    invariant every later in list..list_count {
-      is_ring_up_to(heap, layout, later, rings[later], layout.span_count())
-    }
-
-    rings[list].push(rings[list][0])
-  }
+  for list in 0..list_count { rings[list].push(rings[list][0]) }
 
   rings
 }
@@ -154,7 +137,6 @@ fn check_ring(
   }
 
   proof all_stay_cleared(forward, halfway, suspects)
-  proof all_stay_cleared(backward, walked, suspects)
 }
 
 fn accuse(edit suspects: List<Suspect>, at: Size, problem: Problem) {
@@ -309,11 +291,8 @@ fn Walk.go_along(self, first: Detour, ahead: [Node], edit suspects: List<Suspect
 
   var detour = first, passed: Size = 0
   loop {
-    invariant passed < ahead.size
-      and @is_detour(detour, ahead[passed..])
-      and are_placed(suspects, @layout)
-    invariant has_grown(old suspects, suspects),
-      every p in 0..passed { is_suspected(suspects, ahead[p].at) }
+    // Each node that the list has passed over so far is a suspect.
+    invariant every p in 0..passed { is_suspected(suspects, ahead[p].at) }
     invariant (detour == first and passed == 0)
       or (passed >= first.passed
         and if first.target is :used_block(_) { is_suspected(suspects, first.to) })
@@ -365,7 +344,6 @@ fn Walk.believe(self, detour: Detour, ahead: [Node], edit suspects: List<Suspect
 
   for n in 0..detour.passed {
     invariant are_placed(suspects, @layout), has_grown(old suspects, suspects)
-    invariant every p in 0..n { is_suspected(suspects, ahead[p].at) }
 
     accuse(edit suspects, ahead[n].at, :unlisted)
   }

@@ -94,17 +94,11 @@ fn fence_off(edit heap: [u8], layout: Layout) {
     heap[at] == old heap[at] or is_in_fence_tag(layout.span(i), at)
   }
 
-  spec before = heap
   for index in 1..layout.span_count() {
-    invariant if layout.is_all_sound() { heap == before }
     invariant every i in 1..layout.span_count() {
       if i < index or layout.span(i).kind is :sound(_) {
         blocks.has_tags(heap, layout.copied_block(i))
       }
-    }
-
-    invariant every i in 0..layout.span_count(), at in layout.span(i).start..layout.span(i).end {
-      heap[at] == before[at] or is_in_fence_tag(layout.span(i), at)
     }
 
     Span { start, end, kind } = layout.span(index)

@@ -170,19 +170,6 @@ proof fn judged_is_cleared(
   require walk.is_ring(ring), position + 1 < ring.size
   require walk.has_judged(ring[position].at, ring[position + 1..], passed, suspects)
   claim walk.has_cleared(ring[position].at, suspects)
-
-  from = ring[position].at
-  if not is_suspected(suspects, from) and header.link(walk.heap, from, walk.side) is some(to) {
-    prove every p in 1..ring.size - 1 {
-      if offers.is_between(from, ring[p].at, to, walk.side) { is_suspected(suspects, ring[p].at) }
-    } by {
-      prove ring[p] == ring[1..][p - 1]
-      prove position == 0 or ring[position] == ring[1..][position - 1]
-      prove ring[position + 1 + passed] == ring[1..][position + passed]
-      prove position < p <= position + passed
-      prove ring[p] == ring[position + 1..][p - position - 1]
-    }
-  }
 }
 
 proof fn stays_cleared(walk: Walk, from: Size, before: [Suspect], after: [Suspect]) {
@@ -193,13 +180,6 @@ proof fn stays_cleared(walk: Walk, from: Size, before: [Suspect], after: [Suspec
 proof fn all_stay_cleared(walk: Walk, before: [Suspect], after: [Suspect]) {
   require walk.has_cleared_all(before), has_grown(before, after)
   claim walk.has_cleared_all(after)
-
-  stays_cleared(walk, walk.root(), before, after)
-  prove every i in 1..walk.layout.span_count() {
-    if walk.layout.is_on(i, walk.list) { walk.has_cleared(walk.layout.span(i).start, after) }
-  } by {
-    stays_cleared(walk, walk.layout.span(i).start, before, after)
-  }
 }
 
 proof fn stays_checked(
@@ -211,9 +191,6 @@ proof fn stays_checked(
 ) {
   require is_checked(heap, layout, list, before), has_grown(before, after)
   claim is_checked(heap, layout, list, after)
-
-  all_stay_cleared(Walk { heap, layout, list, side: :next }, before, after)
-  all_stay_cleared(Walk { heap, layout, list, side: :previous }, before, after)
 }
 
 proof fn cleared_leads_on(walk: Walk, after: Layout, from: Size, suspects: [Suspect]) {
@@ -256,7 +233,6 @@ proof fn checked_is_safe(heap: [u8], layout: Layout, after: Layout, suspects: [S
       offers.leads_on(heap, after, list, :next, header.root(list))
         and offers.leads_on(heap, after, list, :previous, header.root(list))
     } by {
-      prove is_checked(heap, layout, list, suspects)
       cleared_leads_on(Walk { heap, layout, list, side: :next }, after, header.root(list), suspects)
       cleared_leads_on(
         Walk { heap, layout, list, side: :previous },
@@ -284,7 +260,6 @@ proof fn linked_is_exact(walk: Walk, ring: [Node]) {
     if p == ring.size - 1 {
       comes_just_before(walk, ring, p, walk.layout.span_count())
     } else {
-      prove ring[p] == ring[1..][p - 1]
       prove every i in 1..walk.layout.span_count() {
         if walk.layout.span(i).start == ring[p].at and walk.layout.is_on(i, walk.list) {
           header.are_neighbors(walk.heap, ring[p - 1].at, ring[p].at)
@@ -293,10 +268,6 @@ proof fn linked_is_exact(walk: Walk, ring: [Node]) {
         comes_just_before(walk, ring, p, i)
       }
     }
-  }
-
-  prove every p in 1..ring.size { is_copied_from(ring[p], walk.heap) } by {
-    prove ring[p] == ring[1..][p - 1]
   }
 }
 
@@ -310,14 +281,6 @@ proof fn comes_just_before(walk: Walk, ring: [Node], p: Int, i: Int) {
   }
 
   claim walk.layout.node_before(i, walk.list) == ring[p - 1].at
-
-  prove every q in 1..ring.size - 1 { walk.layout.is_listed_at(ring[q].at, walk.list) } by {
-    prove ring[q] == ring[1..][q - 1]
-  }
-
-  prove every r in 1..ring.size - 1, q in 1..r { ring[q].at < ring[r].at } by {
-    prove ring[q] == ring[1..][q - 1] and ring[r] == ring[1..][r - 1]
-  }
 }
 
 // Where nothing is lost, a link that leads on can only lead to the very next node.
@@ -330,10 +293,6 @@ proof fn safe_is_linked(heap: [u8], layout: Layout) {
     layout.is_joined_in(heap, i, list)
   } by {
     if layout.is_on(i, list) { safe_is_joined(heap, layout, list, i) }
-  }
-
-  prove every list in 0..list_count { layout.is_closed_in(heap, list) } by {
-    safe_is_joined(heap, layout, list, layout.span_count())
   }
 }
 

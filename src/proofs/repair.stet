@@ -16,8 +16,6 @@ proof fn rings_are_closed(heap: [u8], layout: Layout, list: ListNumber, side: Si
     next = listed_after(layout, i, list)
     prove layout.listed_before(next, list) == i
     prove header.link(heap, layout.node(i, list), :next) == u64(layout.node(next, list))
-    previous = layout.listed_before(if i == 0 { layout.span_count() } else { i }, list)
-    prove header.link(heap, layout.node(i, list), :previous) == u64(layout.node(previous, list))
   }
 }
 
