@@ -95,6 +95,12 @@ test "a link into a doubtful span, or past a cut, is nobody's fault" {
   expect problems(heap_of("ffuff")[..cell(3)]) == []
 }
 
+test "a link to the very end of the heap doesn't lead past a cut" {
+  var heap = heap_of("fu")
+  set_link(edit heap, cell(0), :next, u64(cell(2)))
+  expect problems(heap) == [(cell(0), :bad_link(:next, u64(cell(2)), root))]
+}
+
 test "a free block needs one neighbor to link back, though that one's tags may be broken" {
   var heap = heap_of("fuufuuf")
   for number in [0, 6] { smash_head(edit heap, number) }
