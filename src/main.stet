@@ -9,7 +9,7 @@ import ./damage { Damage }
 import ./examiner
 import ./findings { address }
 import ./format { is_undamaged }
-import ./repair { repair }
+import ./repair { is_kept, repair }
 import ./report
 import ./sample
 
@@ -59,6 +59,16 @@ fn examine_snapshot(snapshot: Path, options: ExamineOptions) -> u8 {
     is_undamaged(saved)
       and last io.read(_, _) returned bytes
       and if is_undamaged(bytes) { saved == bytes }
+  }
+
+  // It follows the examination of that snapshot, with its doubtful spans fenced and off the lists.
+  claim before io.save(_, saved, _) {
+    last io.read(_, _) returned bytes
+      and last examiner.examine(examined, _) returned found
+      and examined == bytes
+      and found.layout.is_tagged_in(saved)
+      and found.layout.is_linked_in(saved)
+      and every i in 1..found.layout.span_count() { is_kept(found.layout.span(i), bytes, saved) }
   }
 
   // The copy is made if it's asked for. Nothing else is written, and never over the snapshot.

@@ -70,7 +70,7 @@ spec fn stays_on_sound_free_blocks(
   }
 }
 
-spec fn is_kept(span: Span, before: [u8], after: [u8]) -> Bool {
+pub spec fn is_kept(span: Span, before: [u8], after: [u8]) -> Bool {
   every at in span.start..span.end {
     after[at] == before[at] or is_in_fence_tag(span, at) or is_in_link(span, at)
   }
