@@ -41,6 +41,14 @@ test "a lone head disputes the blocks that it covers" {
   expect trusted(heap) == "u??uu"
 }
 
+test "a lone tag at either end of the heap disputes the blocks that it covers" {
+  // A used block was growing into the free one beside it when the program stopped.
+  var first = heap_of("ufuu"), last = heap_of("uufu")
+  add_head(edit first, 0, "u-")
+  last.store_le64(cell(4) - 8, Block { start: cell(2), end: cell(4), state: :used }.tag())
+  expect [trusted(first), trusted(last)] == ["??uu", "uu??"]
+}
+
 test "where the two walks cross, neither is trusted" {
   var heap = heap_of("uu--u--u")
   add_stale(edit heap, 1, "f----")
