@@ -27,8 +27,15 @@ pub fn tag_of(block: PlainBlock) -> u64 {
   ((hash >> 40) << 40) + low
 }
 
+pub fn head_at(heap: [u8], start: Int) -> PlainBlock? { block_for(word(heap, start), start) }
+
+pub fn foot_before(heap: [u8], end: Int) -> PlainBlock? {
+  foot = word(heap, end - 8)
+  block_for(foot, end - size_in(foot))
+}
+
 fn whole_block(heap: [u8], start: Int) -> PlainBlock? {
-  block = try block_for(word(heap, start), start)
+  block = try head_at(heap, start)
   if word(heap, block.end - 8) == word(heap, start) { block } else { none }
 }
 
@@ -84,9 +91,8 @@ fn witnesses(heap: [u8], min_length: Int) -> List<Witness> {
     is_anchored = start == 256 or (end == heap.size and is_whole)
     if not is_anchored and blocks.size < min_length { continue }
 
-    foot = word(heap, start - 8)
-    low = block_for(foot, start - size_in(foot))?.start else start
-    high = block_for(word(heap, end), end)?.end else end
+    low = foot_before(heap, start)?.start else start
+    high = head_at(heap, end)?.end else end
     found.push(Witness { start, end, low, high, blocks })
   }
 

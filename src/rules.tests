@@ -35,6 +35,8 @@ fn check_rules(heap: [u8], min_length: Int) -> List<PlainBlock> {
   expect result.findings.sum(finding => if finding.problem is :bad_roots(n) { n } else { 0 })
     == verdict.bad_roots
 
+  check_bordering_tags(heap, verdict.sound)
+
   // The copy is a heap, with one block for each span.
   copied = plain.parse(fixed) else panic("the copy is damaged")
   expect examine(fixed).findings == []
@@ -57,6 +59,19 @@ fn check_rules(heap: [u8], min_length: Int) -> List<PlainBlock> {
   }
 
   sound_blocks(result.layout)
+}
+
+// A block has to begin or end beside a sound block, and at each end of the heap. So a valid tag
+// there is evidence, and no other block is sound in the bytes that it lays claim to.
+fn check_bordering_tags(heap: [u8], sound: [PlainBlock]) {
+  var starts = sound.map(block => block.end), ends = sound.map(block => block.start)
+  starts.push(256)
+  if heap.size % 16 == 0 and heap.le64(8) == u64(heap.size) { ends.push(heap.size) }
+
+  heads = starts.filter_map(start => plain.head_at(heap, start))
+  for claimed in heads + ends.filter_map(end => plain.foot_before(heap, end)) {
+    expect sound.filter(block => block != claimed and overlaps(block, claimed)) == []
+  }
 }
 
 fn has_its_tags(heap: [u8], block: Block) -> Bool {
