@@ -19,7 +19,18 @@ const cache_line = 64
 
 // A lone tag just beyond either end of a chain still says where its block lay. The chain's reach
 // takes in that block, so that nothing else is trusted there.
-pub data Chain { start: Size, end: Size, length: Size, reach_start: Size, reach_end: Size }
+pub data Chain {
+  start: Size,
+  end: Size,
+  length: Size,
+  reach_start: Size,
+  reach_end: Size,
+  standing: Standing,
+}
+
+pub type Standing =
+  | anchored  // It was walked from an end of the heap, so it can't be stale.
+  | long      // It was found by the search, and has enough blocks to be believed.
 
 // The fewest blocks that a chain needs to be believed, unless it touches an end of the heap.
 pub type MinLength = Int where it >= 1
@@ -37,7 +48,7 @@ pub fn survey(heap: [u8], min_length: MinLength) -> Survey {
   claim if is_filled_from(heap, header_size) { result.layout.is_all_sound() }
 
   last_boundary = heap.size / grain * grain
-  forward = walk_forward(heap, header_size)
+  forward = walk_forward(heap, header_size, :anchored)
   if forward.end == last_boundary {
     return Survey { layout: classify(heap, [forward]), forward, backward: forward }
   }
@@ -54,7 +65,7 @@ pub fn survey(heap: [u8], min_length: MinLength) -> Survey {
   Survey { layout: classify(heap, without_stale(chains)), forward, backward }
 }
 
-fn walk_forward(heap: [u8], start: Size) -> Chain {
+fn walk_forward(heap: [u8], start: Size, standing: Standing) -> Chain {
   claim result.start == start, result.reach_end >= result.end
   claim if is_filled_from(heap, start) { result.end == heap.size }
 
@@ -67,7 +78,7 @@ fn walk_forward(heap: [u8], start: Size) -> Chain {
     length += 1
   }
 
-  chain_between(heap, start, end, length)
+  chain_between(heap, start, end, length, standing)
 }
 
 // Each step of a walk needs the one before, so it would otherwise wait for memory at every block.
@@ -83,13 +94,13 @@ fn walk_backward(heap: [u8], end: Size) -> Chain {
     length += 1
   }
 
-  chain_between(heap, start, end, length)
+  chain_between(heap, start, end, length, :anchored)
 }
 
-fn chain_between(heap: [u8], start: Size, end: Size, length: Size) -> Chain {
+fn chain_between(heap: [u8], start: Size, end: Size, length: Size, standing: Standing) -> Chain {
   reach_start = blocks.by_foot(heap, start)?.start else start
   reach_end = blocks.by_head(heap, end)?.end else end
-  Chain { start, end, length, reach_start, reach_end }
+  Chain { start, end, length, reach_start, reach_end, standing }
 }
 
 // Returns the long chains that start after the first block and before `limit`, in order. It looks
@@ -109,7 +120,7 @@ fn search_part(heap: [u8], from: Size, to: Size, min_length: MinLength) -> List<
   for at in from..to by grain {
     heap.prefetch(at + prefetch_distance)
     if blocks.by_head(heap, at) is none or blocks.ending_at(heap, at) is not none { continue }
-    chain = walk_forward(heap, at)
+    chain = walk_forward(heap, at, :long)
     if chain.length >= min_length { found.push(chain) }
   }
 
@@ -117,8 +128,8 @@ fn search_part(heap: [u8], from: Size, to: Size, min_length: MinLength) -> List<
 }
 
 // Takes the chains from the largest down, and drops each that lies within the reach of one that was
-// kept, as stale tags in that one's blocks. The chains have to be in order of their starts, and
-// those that are left are then in order of their ends too.
+// kept, as stale tags in that one's blocks, unless it's anchored. The chains have to be in order of
+// their starts, and those that are left are then in order of their ends too.
 fn without_stale(chains: [Chain]) -> List<Chain> {
   var largest_first = List.filled_by(chains.size, i => i)
   largest_first.sort_by_int(i => chains[i].start - chains[i].end)
@@ -127,7 +138,7 @@ fn without_stale(chains: [Chain]) -> List<Chain> {
   var reaches = PrefixMax.new(chains.size), is_kept = List.filled(chains.size, false)
   for i in largest_first {
     chain = chains[i]
-    if reaches.get(i) >= chain.end { continue }
+    if chain.standing is not :anchored and reaches.get(i) >= chain.end { continue }
     is_kept[i] = true
     first_reached = chains.partition_point(other => other.start < chain.reach_start)
     reaches.raise_from(first_reached, chain.reach_end)

@@ -78,7 +78,14 @@ pub fn parse(heap: [u8]) -> List<PlainBlock>? {
   all
 }
 
-data Witness { start: Int, end: Int, low: Int, high: Int, blocks: List<PlainBlock> }
+data Witness {
+  start: Int,
+  end: Int,
+  low: Int,
+  high: Int,
+  blocks: List<PlainBlock>,
+  is_anchored: Bool,
+}
 
 // Tries every offset as the start of a chain, which may be empty.
 fn witnesses(heap: [u8], min_length: Int) -> List<Witness> {
@@ -93,7 +100,7 @@ fn witnesses(heap: [u8], min_length: Int) -> List<Witness> {
 
     low = foot_before(heap, start)?.start else start
     high = head_at(heap, end)?.end else end
-    found.push(Witness { start, end, low, high, blocks })
+    found.push(Witness { start, end, low, high, blocks, is_anchored })
   }
 
   found
@@ -103,9 +110,8 @@ fn witnesses(heap: [u8], min_length: Int) -> List<Witness> {
 pub fn trusted(heap: [u8], min_length: Int) -> List<PlainBlock> {
   var heard = List<Witness>()
   for witness in witnesses(heap, min_length).sorted_by(each_one => each_one.start - each_one.end) {
-    if not heard.any(larger => larger.low <= witness.start and witness.end <= larger.high) {
-      heard.push(witness)
-    }
+    is_covered = heard.any(larger => larger.low <= witness.start and witness.end <= larger.high)
+    if witness.is_anchored or not is_covered { heard.push(witness) }
   }
 
   var sound = List<PlainBlock>()
