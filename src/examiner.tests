@@ -1,4 +1,4 @@
-import ./sketch { cell, draw, heap_of, smash_head }
+import ./sketch { add_stale, cell, draw, heap_of, smash_foot, smash_head }
 
 test "an undamaged heap has no findings" {
   expect examine(heap_of(each("", "ufx-u"))).findings == []
@@ -41,4 +41,16 @@ test "a file that's shorter than a header is refused" {
 test "a file with no signature and no sound block is still examined" {
   result = examine(List.filled(cell(3), u8(0)))
   expect draw(result.layout) == "???" and result.findings[0].problem == :bad_signature
+}
+
+test "a block that has both its tags isn't given up for the stale chain inside it" {
+  // Cells 4 to 9 are now one used block. The roots are lost, so no list speaks against old links.
+  var heap = heap_of("uuuuu-" + each("uuu", "fff") + "uuuuu")
+  add_stale(edit heap, 4, "u-----")
+  heap[16..256].fill(0)
+
+  // Both its neighbors are broken, so it's a chain of one.
+  smash_foot(edit heap, 3)
+  smash_head(edit heap, 10)
+  expect draw(examine(heap).layout) == "uuu????????uuu"
 }
