@@ -10,7 +10,7 @@ import ./layout { Layout }
 import ./plain { PlainBlock, overlaps }
 import ./repair { repair }
 import ./sample { Sample }
-import ./sketch { cell, heap_of }
+import ./sketch { add_stale, cell, heap_of }
 
 fn as_plain(block: Block) -> PlainBlock {
   PlainBlock { start: block.start, end: block.end, state: Int(block.state.code) }
@@ -163,6 +163,39 @@ test "no live data is offered as free from an allocator's damaged heap" (
     expect under.all(
       real => (real.start, real.end) == (block.start, block.end) or not has_a_tag(made.heap, real)
     )
+  }
+}
+
+// Returns a heap whose large blocks each hold a stale chain, of any length.
+fn heap_with_stale_chains(edit rng: Rng) -> List<u8> {
+  var drawing = "", stale = List<(Int, Text)>()
+  for _ in 0..10 {
+    length = if rng.below(2) == 0 { 0 } else { rng.between(1, 5) }
+    stale.push((drawing.size + 1, "u".repeat(length)))
+    drawing.add(["u", "u", "f", "x"][rng.below(4)])
+    if length > 0 { drawing.add("-".repeat(length + 1)) }
+  }
+
+  var heap = heap_of(drawing)
+  for (first_cell, chain) in stale { add_stale(edit heap, first_cell, chain) }
+  heap
+}
+
+test "no stale block is salvaged from a block that has both its tags" (seed: Int) {
+  var rng = random.new(seed), heap = heap_with_stale_chains(edit rng)
+  real = plain.chain_from(heap, 256)
+  for block in real {
+    for at in [block.start, block.end - 8] {
+      if rng.below(4) == 0 { heap.store_le64(at, 0) }
+    }
+  }
+
+  if rng.below(4) == 0 { heap[..256].fill(0) }
+  intact = real.filter(block => has_its_tags(heap, from_plain(block)))
+  for min_length in 1..=4 {
+    for block in check_rules(heap, min_length) {
+      expect intact.filter(other => other != block and overlaps(other, block)) == []
+    }
   }
 }
 
