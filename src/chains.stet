@@ -1,8 +1,8 @@
 // Finds the blocks that the tags vouch for.
 //
 // A chain is a run of adjacent blocks whose two tags agree. An undamaged heap is a single chain. In
-// a damaged one, we walk a chain from each end, search for long chains that touch neither end, and
-// trust the blocks that only one chain lays claim to.
+// a damaged one, we walk a chain from each end, search for chains that touch neither end, and
+// trust the blocks that only one chain lays claim to, if it's anchored or long.
 //
 // At most one block starts or ends at any offset, so no two chains share a block. That's what keeps
 // the work linear, however many chains there are and however they overlap.
@@ -31,6 +31,7 @@ pub data Chain {
 pub type Standing =
   | anchored  // It was walked from an end of the heap, so it can't be stale.
   | long      // It was found by the search, and has enough blocks to be believed.
+  | short     // It has too few to be believed, but still disputes the chains that overlap it.
 
 // The fewest blocks that a chain needs to be believed, unless it touches an end of the heap.
 pub type MinLength = Int where it >= 1
@@ -57,16 +58,18 @@ pub fn survey(heap: [u8], min_length: MinLength) -> Survey {
   // backward walk if the header says that the heap ends there.
   backward = walk_backward(heap, last_boundary)
   chains = if header.declared_size(heap) == heap.size {
-    [forward] + search(heap, backward.start, min_length) + [backward]
+    [forward]
+      + search(heap, Gap { start: forward.end, end: backward.start }, min_length)
+      + [backward]
   } else {
-    [forward] + search(heap, last_boundary, min_length)
+    [forward] + search(heap, Gap { start: forward.end, end: last_boundary }, min_length)
   }
 
   Survey { layout: classify(heap, without_stale(chains)), forward, backward }
 }
 
 fn walk_forward(heap: [u8], start: Size, standing: Standing) -> Chain {
-  claim result.start == start, result.reach_end >= result.end
+  claim result.start == start, result.reach_end >= result.end, result.standing == standing
   claim if is_filled_from(heap, start) { result.end == heap.size }
 
   var end = start, length: Size = 0
@@ -103,33 +106,48 @@ fn chain_between(heap: [u8], start: Size, end: Size, length: Size, standing: Sta
   Chain { start, end, length, reach_start, reach_end, standing }
 }
 
-// Returns the long chains that start after the first block and before `limit`, in order. It looks
+// The bytes that neither anchored walk got to. If the walks cross, it ends before it starts.
+data Gap { start: Size, end: Size }
+
+// Returns the chains that start after the first block and before the gap's end, in order. It looks
 // inside the forward walk's blocks too, since a chain that starts there may dispute them.
-fn search(heap: [u8], limit: Size, min_length: MinLength) -> List<Chain> {
-  parts = parallel.filled_by(limit.ceil_div(search_part_size), part => {
+fn search(heap: [u8], gap: Gap, min_length: MinLength) -> List<Chain> {
+  parts = parallel.filled_by(gap.end.ceil_div(search_part_size), part => {
     from = max(part * search_part_size, header_size + grain)
-    search_part(heap, from, min((part + 1) * search_part_size, limit), min_length)
+    search_part(heap, from, min((part + 1) * search_part_size, gap.end), gap, min_length)
   })
 
   parts.join([])
 }
 
 // A chain belongs to the part that it starts in, however far it runs.
-fn search_part(heap: [u8], from: Size, to: Size, min_length: MinLength) -> List<Chain> {
+fn search_part(heap: [u8], from: Size, to: Size, gap: Gap, min_length: MinLength) -> List<Chain> {
   var found = List<Chain>()
   for at in from..to by grain {
     heap.prefetch(at + prefetch_distance)
     if blocks.by_head(heap, at) is none or blocks.ending_at(heap, at) is not none { continue }
     chain = walk_forward(heap, at, :long)
-    if chain.length >= min_length { found.push(chain) }
+    if chain.length >= min_length {
+      found.push(chain)
+    } else if as_short(chain, gap) is some(short) {
+      found.push(short)
+    }
   }
 
   found
 }
 
+// Most short chains are stale, so one only reaches its own blocks, and only those parts of them
+// that are in the gap. Returns none if that leaves nothing.
+fn as_short(chain: Chain, gap: Gap) -> Chain? {
+  (reach_start, reach_end) = (max(chain.start, gap.start), min(chain.end, gap.end))
+  if reach_start >= reach_end { return none }
+  Chain { ..chain, reach_start, reach_end, standing: :short }
+}
+
 // Takes the chains from the largest down, and drops each that lies within the reach of one that was
 // kept, as stale tags in that one's blocks, unless it's anchored. The chains have to be in order of
-// their starts, and those that are left are then in order of their ends too.
+// their starts. No chain that's left then lies inside one that's believed.
 fn without_stale(chains: [Chain]) -> List<Chain> {
   var largest_first = List.filled_by(chains.size, i => i)
   largest_first.sort_by_int(i => chains[i].start - chains[i].end)
@@ -152,8 +170,8 @@ fn without_stale(chains: [Chain]) -> List<Chain> {
   kept
 }
 
-// A block is sound if it's beyond the reach of every other chain, and everything else is doubtful.
-// The chains have to be in order of their starts, and of their ends.
+// A block is sound if its chain is believed and no other reaches it. Everything else is doubtful.
+// The chains have to be in order of their starts, and none may lie inside one that's believed.
 fn classify(heap: [u8], chains: [Chain]) -> Layout {
   proved require header_size <= heap.size <= max_heap_size
   claim never panics
@@ -187,7 +205,10 @@ fn classify(heap: [u8], chains: [Chain]) -> Layout {
         }
     }
 
-    trust_chain(heap, chain.start, floor, min(chain.reach_end, ceilings[i]), edit layout)
+    if chain.standing is not :short {
+      trust_chain(heap, chain.start, floor, min(chain.reach_end, ceilings[i]), edit layout)
+    }
+
     floor = max(floor, chain.reach_end)
   }
 
@@ -254,6 +275,7 @@ spec fn is_undisputed(layout: Layout, chains: [Chain]) -> Bool {
 spec fn is_one_chain(heap: [u8], chains: [Chain]) -> Bool {
   chains.size == 1
     and chains[0].start == header_size
+    and chains[0].standing is :anchored
     and chains[0].reach_end >= heap.size
     and is_filled_from(heap, header_size)
 }

@@ -114,10 +114,22 @@ test "a stale chain's lone tag doesn't hide a smaller chain that's real" {
   expect trusted(heap) == "uuuuuuuu????????uuuu"
 }
 
-test "a stale block that ends just at a cut doesn't hide a chain from the search" {
+test "a block that ends just at a cut disputes a chain inside it, and neither is trusted" {
   var heap = heap_of("uu-uuuu-")
   add_stale(edit heap, 2, "u----")
   smash_foot(edit heap, 2)
   smash_foot(edit heap, 7)
+  expect trusted(heap[..cell(7)]) == "u??????"
+  smash_head(edit heap, 2)
   expect trusted(heap[..cell(7)]) == "u??uuu?"
+}
+
+test "a short chain disputes the blocks that it overlaps, but not those of a walk from an end" {
+  // One stale block runs from inside the second block to inside the sixth.
+  var heap = heap_of("uu--uuuu--uuuu")
+  add_stale(edit heap, 2, "u------")
+  smash_head(edit heap, 4)
+  expect trusted(heap) == "uu--?uuu--uuuu"
+  smash_head(edit heap, 12)
+  expect trusted(heap) == "uu--??????uu?u"
 }

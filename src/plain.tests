@@ -96,14 +96,22 @@ fn witnesses(heap: [u8], min_length: Int) -> List<Witness> {
     blocks = chain_from(heap, start)
     end = blocks.last()?.end else start
     is_anchored = start == 256 or (end == heap.size and is_whole)
-    if not is_anchored and blocks.size < min_length { continue }
+    if not is_anchored and blocks.is_empty() { continue }
 
     low = foot_before(heap, start)?.start else start
     high = head_at(heap, end)?.end else end
     found.push(Witness { start, end, low, high, blocks, is_anchored })
   }
 
-  found
+  // A short chain vouches for nothing, and only reaches what it covers between the two walks.
+  forward_end = found[0].end
+  backward_start =
+    found.first_where(last => is_whole and last.end == heap.size)?.start else heap.size
+  found.filter_map(witness => {
+    if witness.is_anchored or witness.blocks.size >= min_length { return witness }
+    (low, high) = (max(witness.start, forward_end), min(witness.end, backward_start))
+    if low < high { Witness { ..witness, low, high, blocks: [] } } else { none }
+  })
 }
 
 // Returns the blocks that the tags vouch for, before the free lists have their say.
