@@ -20,6 +20,19 @@ test "a block that the lists dispute is doubtful, and the findings are in addres
   expect result.findings.map(finding => finding.start) == [cell(1), cell(4)]
 }
 
+test "a block that took in a neighbor and left it on its list is doubtful, and no other is" {
+  var grown = heap_of("fufuf"), merged = heap_of("fuffuf")
+  add_stale(edit grown, 1, "u-")
+
+  // The merged block has moved to the next list, but its second half is still on the old one.
+  add_stale(edit merged, 2, "f-")
+  header.join(edit merged, cell(0), cell(3))
+  header.join(edit merged, header.root(2), cell(2))
+  header.join(edit merged, cell(2), header.root(2))
+
+  expect [grown, merged].map(heap => draw(examine(heap).layout)) == ["f??uf", "fu??uf"]
+}
+
 test "the blocks are salvaged even if the signature and the size are gone" {
   var heap = heap_of("ufu")
   heap[..16].fill(0)
