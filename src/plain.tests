@@ -139,7 +139,7 @@ pub fn trusted(heap: [u8], min_length: Int) -> List<PlainBlock> {
 data Hearing { doubted: Set<Int> = Set(), linked_back_to: Set<Int> = Set() }
 
 // Returns where a node's link leads, or -1. A direction is 1 for next, and -1 for previous.
-fn link(heap: [u8], node: Int, direction: Int) -> Int {
+pub fn link(heap: [u8], node: Int, direction: Int) -> Int {
   if not 0 <= node <= heap.size { return -1 }
   field = node + (if node < 256 { 0 } else { 8 }) + (if direction == 1 { 0 } else { 8 })
   value = heap.le64(field) else return -1

@@ -36,6 +36,9 @@ fn check_rules(heap: [u8], min_length: Int) -> List<PlainBlock> {
     == verdict.bad_roots
 
   check_bordering_tags(heap, verdict.sound)
+  for list in 0..15 {
+    for direction in [1, -1] { check_returned_links(heap, verdict.sound, list, direction) }
+  }
 
   // The copy is a heap, with one block for each span.
   copied = plain.parse(fixed) else panic("the copy is damaged")
@@ -71,6 +74,28 @@ fn check_bordering_tags(heap: [u8], sound: [PlainBlock]) {
   heads = starts.filter_map(start => plain.head_at(heap, start))
   for claimed in heads + ends.filter_map(end => plain.foot_before(heap, end)) {
     expect sound.filter(block => block != claimed and overlaps(block, claimed)) == []
+  }
+}
+
+// As far as a list goes on from its root with each link returned, it's evidence. So the only sound
+// blocks that it comes to are its own free blocks, at their starts, and it passes over none of
+// those.
+fn check_returned_links(heap: [u8], sound: [PlainBlock], list: Int, direction: Int) {
+  root = 16 + 16 * list
+  members = sound.filter(block => block.state == plain.free and plain.list_of(block) == list)
+  var at = root
+  loop {
+    to = plain.link(heap, at, direction)
+    is_onward = to >= 256 and to % 16 == 0 and (at == root or (to - at) * direction > 0)
+    if not (is_onward or to == root) or plain.link(heap, to, -direction) != at { return }
+
+    ahead = members.filter(block => at == root or (block.start - at) * direction > 0)
+    expect ahead.filter(block => to == root or (to - block.start) * direction > 0) == []
+    if to == root { return }
+
+    expect sound.filter(block => block.start <= to < block.end)
+      == members.filter(block => block.start == to)
+    at = to
   }
 }
 
