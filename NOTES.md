@@ -25,9 +25,11 @@
   with zeros to a multiple of 16.
 - A link that leads into a doubtful span, or past a cut, isn't held against its block, unless it
   runs against the list's order, or leaps over a free block and has no link back.
-- One link alone isn't enough to doubt a used block of another list's size, or a run of two or more
-  free blocks that it leaps over. Unless its target links back, only its own block is doubted.
-- A list is followed through used blocks and doubtful spans only while each step links back.
+- One link alone can put a used block in doubt, if it leads to the start of one of its list's sizes,
+  and so can a leap over one free block. If it strays in any other way, only its own block is
+  doubted, unless its target links back.
+- A list is followed through other blocks and doubtful spans only while each step links back, and
+  never against its order or to another list's root.
 - A fenced block from an earlier repair isn't a finding, and nor are two free blocks side by side.
 - The copy is written before the report, whole or not at all, and replaces any file of its name.
 - A heap that doesn't fit in memory ends the run with exit code 102.

@@ -24,6 +24,7 @@ pub type Problem =
   | bad_link(side: Side, found: u64, expected: Size)
   | unlisted
   | still_listed
+  | mislisted(at: Size)
   | unconfirmed
 
 // Whether one of the findings is about just this span.
@@ -65,6 +66,7 @@ pub fn Problem.evidence(self) -> Text {
       "the {side.name} link is 0x{found.hex(8)}, where the tags call for {address(expected)}"
     :unlisted => "the tags say free, but the free list passes over this block"
     :still_listed => "the tags say used, but a free list leads to this block"
+    :mislisted(at) => "a free list goes through {address(at)}, where no block belongs on it"
     :unconfirmed => "the tags say free, but neither neighbor on the list links back"
   }
 }
@@ -87,6 +89,7 @@ pub fn Problem.culprit(self) -> Text {
     :bad_link(..) => "a write to this block after it was freed"
     :unlisted => "an allocation or a free that stopped halfway"
     :still_listed => "an allocation that left the block on its list"
+    :mislisted(_) => "a merge or a split that left a block on its old list"
     :unconfirmed => "damage to those neighbors, or else stale tags"
   }
 }

@@ -23,7 +23,7 @@ fn Node.link(self, side: Side) -> u64 {
   if side is :next { @next } else { @previous }
 }
 
-// A node or a used block that the lists cast doubt on.
+// A root or a sound block that the lists cast doubt on.
 data Suspect { at: Size, problem: Problem }
 
 // Makes each block doubtful whose tags the lists don't bear out. Returns a finding for each of
@@ -229,9 +229,9 @@ type Walk { heap: [u8], layout: read Layout, list: ListNumber, side: Side }
 data Detour { to: Size, target: Target, passed: Size }
 
 type Target =
-  | later_node  // farther along the same ring
-  | used_block(Block)
-  | lost_block  // in a doubtful span, or a part of the heap that was cut off
+  | later_node          // farther along the same ring
+  | other_block(Block)  // anywhere else in a sound block
+  | lost_block          // in a doubtful span, or a part of the heap that was cut off
 
 // The ring's nodes have to be in this side's order.
 fn Walk.follow(self, ring: [Node], edit suspects: List<Suspect>) {
@@ -277,17 +277,17 @@ fn Walk.follow(self, ring: [Node], edit suspects: List<Suspect>) {
   }
 }
 
-// Follows the list off the ring, through used and lost blocks, for as long as each links back.
-// `ahead` has the rest of the ring. Returns how many of its nodes the list passes over.
+// Follows the list off the ring, through other blocks and lost ones, for as long as each links
+// back. `ahead` has the rest of the ring. Returns how many of its nodes the list passes over.
 //
-// A block links back to just one other, so no two of these trips go through the same one.
+// A block links back to just one other, so no two trips of a walk go through the same one.
 fn Walk.go_along(self, first: Detour, ahead: [Node], edit suspects: List<Suspect>) -> Size {
   proved require @is_rest(ahead), @is_detour(first, ahead), are_placed(suspects, @layout)
   claim never panics
   claim terminates
   claim result < ahead.size, are_placed(suspects, @layout), has_grown(old suspects, suspects)
   claim result >= first.passed, every node in ahead[..result] { is_suspected(suspects, node.at) }
-  claim if first.target is :used_block(_) { is_suspected(suspects, first.to) }
+  claim if first.target is :other_block(block) { is_suspected(suspects, block.start) }
 
   var detour = first, passed: Size = 0
   loop {
@@ -295,7 +295,7 @@ fn Walk.go_along(self, first: Detour, ahead: [Node], edit suspects: List<Suspect
     invariant every p in 0..passed { is_suspected(suspects, ahead[p].at) }
     invariant (detour == first and passed == 0)
       or (passed >= first.passed
-        and if first.target is :used_block(_) { is_suspected(suspects, first.to) })
+        and if first.target is :other_block(block) { is_suspected(suspects, block.start) })
     decreases @distance_left(detour.to)
 
     @believe(detour, ahead[passed..], edit suspects)
@@ -328,9 +328,13 @@ fn Walk.weigh_lone_link(self, holder: Node, ahead: [Node], edit suspects: List<S
   passed
 }
 
-// A removal that stopped halfway passes over one node, and has no link back yet.
+// A removal that stopped halfway passes over one node, and has no link back yet. A block that was
+// handed out while on the list has a size that belongs there, and may have lost its links since.
 fn Walk.is_credible_alone(self, detour: Detour) -> Bool {
-  if detour.target is :used_block(block) and header.list_for(block) != @list { return false }
+  if detour.target is :other_block(block) {
+    if not is_start_of_used(detour.to, block) or header.list_for(block) != @list { return false }
+  }
+
   detour.passed <= 1
 }
 
@@ -340,16 +344,27 @@ fn Walk.believe(self, detour: Detour, ahead: [Node], edit suspects: List<Suspect
   claim never panics
   claim are_placed(suspects, @layout), has_grown(old suspects, suspects)
   claim every p in 0..detour.passed { is_suspected(suspects, ahead[p].at) }
-  claim if detour.target is :used_block(_) { is_suspected(suspects, detour.to) }
+  claim if detour.target is :other_block(block) { is_suspected(suspects, block.start) }
 
+  if detour.target is :other_block(block) {
+    problem: Problem = if is_start_of_used(detour.to, block) {
+      :still_listed
+    } else {
+      :mislisted(detour.to)
+    }
+
+    accuse(edit suspects, block.start, problem)
+  }
+
+  spec before = suspects
   for n in 0..detour.passed {
-    invariant are_placed(suspects, @layout), has_grown(old suspects, suspects)
+    invariant are_placed(suspects, @layout), has_grown(before, suspects)
 
     accuse(edit suspects, ahead[n].at, :unlisted)
   }
-
-  if detour.target is :used_block(_) { accuse(edit suspects, detour.to, :still_listed) }
 }
+
+fn is_start_of_used(at: Size, block: Block) -> Bool { at == block.start and block.state is :used }
 
 // Returns none if the list can't go on where the link of the node at `from` leads.
 fn Walk.detour(self, from: Size, ahead: [Node]) -> Detour? {
@@ -378,10 +393,7 @@ fn Walk.stray_target(self, at: Size) -> Target? {
     return if was_cut_off { :lost_block } else { none }
   }
 
-  index = @layout.find(at)
-  if @layout.span(index).kind is :doubtful { return :lost_block }
-  block = try @layout.block(index)
-  if block.start == at and block.state is :used { :used_block(block) } else { none }
+  if @layout.block(@layout.find(at)) is some(block) { :other_block(block) } else { :lost_block }
 }
 
 fn comes_before(first: Size, second: Size, side: Side) -> Bool {

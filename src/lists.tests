@@ -160,3 +160,13 @@ test "a list is followed through doubtful spans for as long as they link back" {
   for number in [0, 3] { smash_head(edit heap, number) }
   expect problems(heap, 2) == [(cell(1), :unlisted), (cell(2), :unlisted)]
 }
+
+test "a returned link is believed wherever it lands, and the block there is blamed" {
+  // The list goes through the middle of a block, a fenced block or a free block of a later list.
+  (drawing, node) = each(("fu-f", 2), ("fx-f", 2), ("fx-f", 1), ("ff-f", 1))
+  var heap = heap_of(drawing)
+  header.join(edit heap, header.root(2), header.root(2))
+  header.join(edit heap, cell(0), cell(node))
+  header.join(edit heap, cell(node), cell(3))
+  expect problems(heap) == [(cell(1), :mislisted(cell(node)))]
+}

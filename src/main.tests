@@ -2,7 +2,7 @@
 import server/scenarios {
   CommandResult, check_all_or_nothing, read_file_bytes, run_command, write_file,
 }
-import ./sketch { heap_of, smash_head }
+import ./sketch { add_stale, heap_of, smash_head }
 
 fn with_tool(scene: fn()) { scenarios.run(main, autostart: false, scene) }
 
@@ -105,6 +105,22 @@ test "the whole report on a damaged heap, with its map" with scenarios {
 
       """
     expect run_command("examine a --map") == CommandResult { exit_code: 1, stdout }
+  })
+}
+
+test "the report says where a list goes through the middle of a block" with scenarios {
+  with_tool(() => {
+    var heap = heap_of("fufuf")
+    add_stale(edit heap, 1, "u-")
+    write_file("a", heap)
+    findings = """
+      0x00000140..0x000001c0  a free list goes through 0x00000180, where no block belongs on it
+          likely culprit: a merge or a split that left a block on its old list
+
+      1 finding
+
+      """
+    expect run_command("examine a").stdout.ends_with(findings)
   })
 }
 

@@ -171,7 +171,11 @@ fn Hearing.go_around(edit self, heap: [u8], blocks: [PlainBlock], list: Int, dir
     is_onward = at == root or (to - at) * direction > 0
     is_possible = to == root
       or (is_onward and (members.has(to) or in_use is not none or is_lost(heap, blocks, to)))
-    is_mutual = is_possible and link(heap, to, -direction) == at
+
+    // A link that's returned may even lead into the middle of a block, or to one of another list.
+    host = blocks.first_where(block => block.start <= to < block.end and not members.has(to))
+    is_mutual = (is_possible or (is_onward and to % 16 == 0 and host is not none))
+      and link(heap, to, -direction) == at
 
     // Off the ring, only a mutual link counts for anything.
     is_on_ring = at == root or members.has(at)
@@ -187,7 +191,7 @@ fn Hearing.go_around(edit self, heap: [u8], blocks: [PlainBlock], list: Int, dir
     if is_mutual { @linked_back_to.add(at) }
     if is_on_ring and not is_mutual and not is_harmless { @doubted.add(at) }
     if is_believed { @doubted.extend(passed) }
-    if is_believed and in_use is not none { @doubted.add(to) }
+    if is_believed and host is some(block) { @doubted.add(block.start) }
 
     at = if is_mutual {
       to

@@ -70,7 +70,8 @@ spec fn Walk.is_detour(self, detour: Detour, ahead: [Node]) -> Bool {
     and @stops_by(detour.to, ahead, detour.passed)
     and match detour.target {
       :later_node => ahead[detour.passed].at == detour.to
-      :used_block(_) => @layout.has_block_at(detour.to)
+      :other_block(block) => block.start <= detour.to < block.end
+        and any i in 1..@layout.span_count() { @layout.block(i) == block }
       :lost_block => detour.to >= header_size and offers.is_lost(@heap, @layout, detour.to)
     }
 }
@@ -102,7 +103,10 @@ spec fn Walk.may_lead(self, from: Size, to: u64, suspects: [Suspect]) -> Bool {
       and to < max_heap_size
       and (@layout.is_listed_at(to, @list)
         or offers.is_lost(@heap, @layout, to)
-        or (@layout.has_block_at(to) and is_suspected(suspects, to))))
+        or any i in 1..@layout.span_count() {
+          span = @layout.span(i)
+          span.start <= to < span.end and is_suspected(suspects, span.start)
+        }))
 }
 
 // Whether a step has dealt with the link of the node at `from`, and with the nodes that it skipped.
