@@ -116,9 +116,13 @@ fn make_sample(options: SampleOptions) -> u8 {
   }
 
   save(options.out.path(), made.heap)
-  Console.print("made {made.blocks.size.with_noun("block")} in {size.with_noun("byte")}")
-  for injury in injuries {
-    Console.print("{option_word(injury.damage)} at {address(injury.at)}")
+  io.with_stdout(add => {
+    add("made {made.blocks.size.with_noun("block")} in {size.with_noun("byte")}\n")
+    for injury in injuries {
+      add("{option_word(injury.damage)} at {address(injury.at)}\n")
+    }
+  }) catch e {
+    fail Failure.write_failed("the summary is incomplete: {e}")
   }
 
   0
