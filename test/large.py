@@ -64,13 +64,15 @@ starts = range(256, SIZE - 112, 112)
 report = examine_forged((start + 32 * i, 32, USED) for start in starts for i in range(3))
 assert spans(report, "used") == 3 * len(starts) and spans(report, "doubtful") == len(starts)
 
-# Each block lies inside the one before.
-nest = ((at, SIZE + 256 - 2 * at, USED) for at in range(272, SIZE // 2, 16))
+# Each block lies inside the one before. They're all weighed, even if they're too short to believe.
+nest = [(at, SIZE + 256 - 2 * at, USED) for at in range(272, SIZE // 2, 16)]
 assert spans(examine_forged(nest, options="--min-chain 1"), "used") == 1
+assert spans(examine_forged(nest), "used") == 0
 
 # Each block crosses all the others.
-crossing = ((at, SIZE // 2, USED) for at in range(272, SIZE // 2, 16))
-assert spans(examine_forged(crossing, options="--min-chain 1"), "used") == 0
+crossing = [(at, SIZE // 2, USED) for at in range(272, SIZE // 2, 16)]
+for options in ["--min-chain 1", ""]:
+    assert spans(examine_forged(crossing, options=options), "used") == 0
 
 # Every link loops back to its own block, or else leaps to the last block.
 for link in [lambda start: (start, start), lambda start: (SIZE - 32, SIZE - 32)]:
