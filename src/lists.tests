@@ -170,3 +170,9 @@ test "a returned link is believed wherever it lands, and the block there is blam
   header.join(edit heap, cell(node), cell(3))
   expect problems(heap) == [(cell(1), :mislisted(cell(node)))]
 }
+
+test "a list that runs into another one isn't followed along it" {
+  var heap = heap_of("ff-f-f-")
+  header.join(edit heap, cell(0), cell(1))
+  expect problems(heap) == [(cell(1), :mislisted(cell(1)))]
+}
