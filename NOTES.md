@@ -28,8 +28,8 @@
 - One link alone can put a used block in doubt, if it leads to the start of one of its list's sizes,
   and so can a leap over one free block. If it strays in any other way, only its own block is
   doubted, unless its target links back.
-- A list is followed through other blocks and doubtful spans only while each step links back, and
-  never against its order or to another list's root.
+- A list is followed through other blocks and doubtful spans only while each step links back. It's
+  never followed against its order, or on from a free block of another list.
 - A fenced block from an earlier repair isn't a finding, and nor are two free blocks side by side.
 - The copy is written before the report, whole or not at all, and replaces any file of its name.
 - A heap that doesn't fit in memory ends the run with exit code 102.

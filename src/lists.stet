@@ -233,6 +233,15 @@ type Target =
   | other_block(Block)  // anywhere else in a sound block
   | lost_block          // in a doubtful span, or a part of the heap that was cut off
 
+// Says whether it leads to a node of this ring, or of another list's.
+fn Detour.is_to_a_node(self) -> Bool {
+  match @target {
+    :later_node => true
+    :other_block(block) => @to == block.start and block.state is :free
+    :lost_block => false
+  }
+}
+
 // The ring's nodes have to be in this side's order.
 fn Walk.follow(self, ring: [Node], edit suspects: List<Suspect>) {
   proved require @is_ring(ring), are_placed(suspects, @layout)
@@ -280,7 +289,8 @@ fn Walk.follow(self, ring: [Node], edit suspects: List<Suspect>) {
 // Follows the list off the ring, through other blocks and lost ones, for as long as each links
 // back. `ahead` has the rest of the ring. Returns how many of its nodes the list passes over.
 //
-// A block links back to just one other, so no two trips of a walk go through the same one.
+// A trip ends at a node of any list, and a block links back to just one other, so no two of these
+// trips go through the same one.
 fn Walk.go_along(self, first: Detour, ahead: [Node], edit suspects: List<Suspect>) -> Size {
   proved require @is_rest(ahead), @is_detour(first, ahead), are_placed(suspects, @layout)
   claim never panics
@@ -300,7 +310,7 @@ fn Walk.go_along(self, first: Detour, ahead: [Node], edit suspects: List<Suspect
 
     @believe(detour, ahead[passed..], edit suspects)
     passed += detour.passed
-    if detour.target is :later_node or not is_returned(@heap, detour.to, @side) { return passed }
+    if detour.is_to_a_node() or not is_returned(@heap, detour.to, @side) { return passed }
     detour = @detour(detour.to, ahead[passed..]) else return passed
   }
 }

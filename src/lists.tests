@@ -174,5 +174,7 @@ test "a returned link is believed wherever it lands, and the block there is blam
 test "a list that runs into another one isn't followed along it" {
   var heap = heap_of("ff-f-f-")
   header.join(edit heap, cell(0), cell(1))
-  expect problems(heap) == [(cell(1), :mislisted(cell(1)))]
+
+  // Each list comes to the other's block, one going forward and one backward.
+  expect problems(heap) == [(cell(0), :mislisted(cell(0))), (cell(1), :mislisted(cell(1)))]
 }

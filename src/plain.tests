@@ -193,7 +193,8 @@ fn Hearing.go_around(edit self, heap: [u8], blocks: [PlainBlock], list: Int, dir
     if is_believed { @doubted.extend(passed) }
     if is_believed and host is some(block) { @doubted.add(block.start) }
 
-    at = if is_mutual {
+    is_to_other_list = host is some(block) and block.start == to and block.state == free
+    at = if is_mutual and not is_to_other_list {
       to
     } else {
       ahead.get(if is_believed { passed.size } else { 0 }) else root

@@ -95,6 +95,14 @@ fn check_returned_links(heap: [u8], sound: [PlainBlock], list: Int, direction: I
 
     expect sound.filter(block => block.start <= to < block.end)
       == members.filter(block => block.start == to)
+
+    // From a free block of another list on, the links may be that list's.
+    if plain.head_at(heap, to) is some(block)
+        and block.state == plain.free
+        and plain.list_of(block) != list {
+      return
+    }
+
     at = to
   }
 }
