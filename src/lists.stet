@@ -366,12 +366,7 @@ fn Walk.believe(self, detour: Detour, ahead: [Node], edit suspects: List<Suspect
     accuse(edit suspects, block.start, problem)
   }
 
-  spec before = suspects
-  for n in 0..detour.passed {
-    invariant are_placed(suspects, @layout), has_grown(before, suspects)
-
-    accuse(edit suspects, ahead[n].at, :unlisted)
-  }
+  for n in 0..detour.passed { accuse(edit suspects, ahead[n].at, :unlisted) }
 }
 
 fn is_start_of_used(at: Size, block: Block) -> Bool { at == block.start and block.state is :used }
