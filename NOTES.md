@@ -5,6 +5,18 @@
   whatever hit the tag may have hit the contents too. So it's fenced off, with its contents kept.
 - **Is missing evidence as bad as conflicting evidence?** For free space, we say yes. A free block
   that no list leads to is fenced off, since losing space is cheaper than handing out live data.
+- **Should one stale head be able to fence off the rest of the heap?** Today it can. If a split
+  stops just before it writes the remainder's head, an old head there may claim everything up to the
+  heap's end. The data is kept, but isn't called sound. We could instead let a walk from an end
+  overrule a lone tag, but then the free block in an unfinished merge could be offered.
+- **Should a lone tag count if no believed chain is beside it?** Today it doesn't, so a stale chain
+  in its block can pass for real, as README.md says. Counting it would let any stale head in a
+  damaged span fence off the rest of the heap. Raising `--min-chain` lowers the risk.
+- **Is one link that leaps over two or more free blocks evidence against them?** Today, unless it's
+  returned, only its own block is fenced off, and they're still offered, since their tags and links
+  agree. Otherwise one bad word could fence off a whole list.
+- **Should a new copy be as private as the snapshot?** Today it gets the usual permissions for a new
+  file, so the copy of a snapshot that only its owner can read may be readable by everyone.
 
 ## Rules that must always hold
 1. An undamaged heap gives no findings and an identical copy, whatever its blocks hold.
@@ -32,4 +44,6 @@
   never followed against its order, or on from a free block of another list.
 - A fenced block from an earlier repair isn't a finding, and nor are two free blocks side by side.
 - The copy is written before the report, whole or not at all, and replaces any file of its name.
+- A fence's foot takes the place of the last bytes before a cut, even if they were live data.
+- `sample` lists all the damage that it did, even where later damage undid it or cut it off.
 - A heap that doesn't fit in memory ends the run with exit code 102.
