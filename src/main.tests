@@ -2,6 +2,8 @@
 import server/scenarios {
   CommandResult, check_all_or_nothing, read_file_bytes, run_command, write_file,
 }
+import ./blocks { Block }
+import ./header
 import ./sketch { add_stale, heap_of, smash_head }
 
 fn with_tool(scene: fn()) { scenarios.run(main, autostart: false, scene) }
@@ -121,6 +123,183 @@ test "the report says where a list goes through the middle of a block" with scen
 
       """
     expect run_command("examine a").stdout.ends_with(findings)
+  })
+}
+
+// The roots are lost, and so is all between the first block and the last but for a stale chain.
+fn heap_with_stale_chain(last_start: Size, size: Size) -> List<u8> {
+  var heap = List.filled(size, u8('.')), writer = header.Writer.new()
+  for block in [
+    Block { start: 0x100, end: 0x160, state: :used },
+    Block { start: 0x220, end: 0x420, state: :free },
+    Block { start: 0x420, end: 0x460, state: :used },
+    Block { start: 0x460, end: 0x680, state: :free },
+    Block { start: last_start, end: size, state: :used },
+  ] {
+    block.write_tags(edit heap)
+    if block.state is :free { writer.add_free(edit heap, block) }
+  }
+
+  writer.finish(edit heap)
+  heap[16..256].fill('.')
+  heap
+}
+
+// This is the real block that the stale chain lies in.
+const host = Block { start: 0x1b0, end: 0x6e0, state: :used }
+
+test "a used head in a doubtful span keeps its block's data off the free lists" with scenarios {
+  with_tool(() => {
+    var heap = heap_with_stale_chain(0x6e0, 0x750)
+    heap.store_le64(host.start, host.tag())
+    write_file("a", heap)
+    stdout = """
+      forward walk: 1 block, then stopped at 0x00000160
+      backward walk: 1 block, then stopped at 0x000006e0
+
+                     spans           bytes
+      header             1             256
+      used               3             272
+      free               0               0
+      fenced             0               0
+      doubtful           4           1,344
+      total              8           1,872
+
+      0x00000000..0x00000100  header
+      0x00000100..0x00000160  used
+      0x00000160..0x00000220  doubtful
+      0x00000220..0x00000420  doubtful
+      0x00000420..0x00000460  used
+      0x00000460..0x00000680  doubtful
+      0x00000680..0x000006e0  doubtful
+      0x000006e0..0x00000750  used
+
+      0x00000010..0x00000100  the header has a wrong link for 15 free lists
+          likely culprit: a stray write
+      0x00000160..0x00000220  the tag at 0x00000160 is written over
+          likely culprit: a stray write
+      0x00000220..0x00000420  the tags say free, but a tag in a doubtful span says used
+          likely culprit: stale tags near other damage
+      0x00000460..0x00000680  the tags say free, but a tag in a doubtful span says used
+          likely culprit: stale tags near other damage
+      0x00000680..0x000006e0  the tag at 0x00000680 is written over
+          likely culprit: a stray write
+
+      5 findings
+
+      """
+    expect run_command("examine a --map --repair b") == CommandResult { exit_code: 1, stdout }
+
+    on_the_copy = """
+      forward walk: 7 blocks, all the way
+      backward walk: 7 blocks, all the way
+
+                     spans           bytes
+      header             1             256
+      used               3             272
+      free               0               0
+      fenced             4           1,344
+      doubtful           0               0
+      total              8           1,872
+
+      0x00000000..0x00000100  header
+      0x00000100..0x00000160  used
+      0x00000160..0x00000220  fenced
+      0x00000220..0x00000420  fenced
+      0x00000420..0x00000460  used
+      0x00000460..0x00000680  fenced
+      0x00000680..0x000006e0  fenced
+      0x000006e0..0x00000750  used
+
+      no findings
+
+      """
+    expect run_command("examine b --map") == CommandResult { stdout: on_the_copy }
+  })
+}
+
+test "a used foot in a doubtful span keeps its block's data off the free lists" with scenarios {
+  with_tool(() => {
+    var heap = heap_with_stale_chain(0x700, 0x800)
+    heap.store_le64(host.foot(), host.tag())
+    write_file("a", heap)
+    stdout = """
+      forward walk: 1 block, then stopped at 0x00000160
+      backward walk: 1 block, then stopped at 0x00000700
+
+                     spans           bytes
+      header             1             256
+      used               3             416
+      free               0               0
+      fenced             0               0
+      doubtful           4           1,376
+      total              8           2,048
+
+      0x00000000..0x00000100  header
+      0x00000100..0x00000160  used
+      0x00000160..0x00000220  doubtful
+      0x00000220..0x00000420  doubtful
+      0x00000420..0x00000460  used
+      0x00000460..0x00000680  doubtful
+      0x00000680..0x00000700  doubtful
+      0x00000700..0x00000800  used
+
+      0x00000010..0x00000100  the header has a wrong link for 15 free lists
+          likely culprit: a stray write
+      0x00000160..0x00000220  the tag at 0x00000160 is written over
+          likely culprit: a stray write
+      0x00000220..0x00000420  the tags say free, but a tag in a doubtful span says used
+          likely culprit: stale tags near other damage
+      0x00000460..0x00000680  the tags say free, but a tag in a doubtful span says used
+          likely culprit: stale tags near other damage
+      0x00000680..0x00000700  the tag at 0x00000680 is written over
+          likely culprit: a stray write
+
+      5 findings
+
+      """
+    expect run_command("examine a --map") == CommandResult { exit_code: 1, stdout }
+  })
+}
+
+test "a free or fenced head in a doubtful span costs no free space" with scenarios {
+  tag = Block { ..host, state: each(:free, :fenced) }.tag()
+  with_tool(() => {
+    var heap = heap_with_stale_chain(0x6e0, 0x750)
+    heap.store_le64(host.start, tag)
+    write_file("a", heap)
+    stdout = """
+      forward walk: 1 block, then stopped at 0x00000160
+      backward walk: 1 block, then stopped at 0x000006e0
+
+                     spans           bytes
+      header             1             256
+      used               3             272
+      free               2           1,056
+      fenced             0               0
+      doubtful           2             288
+      total              8           1,872
+
+      0x00000000..0x00000100  header
+      0x00000100..0x00000160  used
+      0x00000160..0x00000220  doubtful
+      0x00000220..0x00000420  free
+      0x00000420..0x00000460  used
+      0x00000460..0x00000680  free
+      0x00000680..0x000006e0  doubtful
+      0x000006e0..0x00000750  used
+
+      0x00000010..0x00000100  the header has a wrong link for 15 free lists
+          likely culprit: a stray write
+      0x00000160..0x00000220  the tag at 0x00000160 is written over
+          likely culprit: a stray write
+      0x00000680..0x000006e0  the tag at 0x00000680 is written over
+          likely culprit: a stray write
+
+      3 findings
+
+      """
+    expect run_command("examine a --map") == CommandResult { exit_code: 1, stdout }
   })
 }
 
