@@ -40,6 +40,11 @@ pub fn examine(heap: [u8], min_length: MinLength = chains.default_min_length) ->
   // No block is called free while the snapshot's links speak against it.
   claim if succeeds { offers.are_safe(heap, result.layout) }
 
+  // Nor is any byte, while a tag in a span that the chains leave doubtful says that it's used.
+  claim if succeeds {
+    offers.heed_used_tags(heap, chains.survey(heap, min_length).layout, result.layout)
+  }
+
   if heap.size < header_size { fail NotAHeap.too_short }
   if heap.size > max_heap_size { fail NotAHeap.too_long }
 

@@ -1,8 +1,8 @@
 // Says what has to be true of a block before it's offered as free space, for claims to use. These
-// are about the harm of handing out live data, and don't say how the lists are checked.
-import ./blocks { header_size, max_heap_size }
+// are about the harm of handing out live data, and don't say how the tags or the lists are checked.
+import ./blocks { Block, header_size, max_heap_size, tag_size }
 import ./header { ListNumber, Side, link, list_count, root }
-import ./layout { Layout }
+import ./layout { Layout, Span }
 
 // Whether the snapshot's links bear out every block that the layout calls free.
 pub spec fn are_safe(heap: [u8], layout: Layout) -> Bool {
@@ -63,4 +63,32 @@ pub spec fn is_lost(heap: [u8], layout: Layout, at: Int) -> Bool {
     or any i in 1..layout.span_count() {
       layout.span(i).kind is :doubtful and layout.span(i).start <= at < layout.span(i).end
     }
+}
+
+// Whether no byte that the layout calls free is called used by a valid head or foot, at any offset
+// in a span that's doubtful in `surveyed`.
+pub spec fn heed_used_tags(heap: [u8], surveyed: Layout, layout: Layout) -> Bool {
+  every i in 1..layout.span_count() {
+    if layout.span(i).kind is :sound(:free) { not is_called_used(heap, surveyed, layout.span(i)) }
+  }
+}
+
+pub spec fn is_called_used(heap: [u8], surveyed: Layout, span: Span) -> Bool {
+  any i in 1..surveyed.span_count(), at in surveyed.span(i).start..surveyed.span(i).end {
+    surveyed.span(i).kind is :doubtful and tag_calls_used(heap, at, span)
+  }
+}
+
+// Whether the word at this offset is a valid head or foot of a used block that overlaps the span.
+pub spec fn tag_calls_used(heap: [u8], at: Size, span: Span) -> Bool {
+  at < max_heap_size
+    and (is_used_in(blocks.by_head(heap, at), span)
+      or is_used_in(blocks.by_foot(heap, at + tag_size), span))
+}
+
+spec fn is_used_in(described: Block?, span: Span) -> Bool {
+  described is some(block)
+    and block.state is :used
+    and block.start < span.end
+    and span.start < block.end
 }

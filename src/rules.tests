@@ -232,6 +232,33 @@ test "no stale block is salvaged from a block that has both its tags" (seed: Int
   }
 }
 
+test "no live data is offered as free from a block that has a tag left" (seed: Int, is_cut: Bool) {
+  // Each five cells become one used block, around three old ones whose links still agree.
+  var rng = random.new(seed), drawing = ""
+  for _ in 0..6 {
+    drawing.add(["ufffu", "ufufu", "uufuu", "ufxuu"][rng.below(4)])
+  }
+
+  var heap = heap_of(drawing)
+  add_stale(edit heap, 0, "u----".repeat(6))
+  real = plain.chain_from(heap, 256)
+
+  heap[16..256].fill(0)
+  for block in real {
+    for at in [block.start, block.end - 8] {
+      if rng.below(2) == 0 { heap.store_le64(at, 0) }
+    }
+  }
+
+  if is_cut { heap.truncate(rng.between(cell(0), heap.size)) }
+  live = real.filter(block => has_a_tag(heap, block))
+  for min_length in 1..=4 {
+    for block in check_rules(heap, min_length) {
+      expect block.state != plain.free or not live.any(other => overlaps(other, block))
+    }
+  }
+}
+
 const cells = 24
 
 // Unlike real damage, a forgery has valid seals and plausible links.
