@@ -9,9 +9,6 @@
   stops just before it writes the remainder's head, an old head there may claim everything up to the
   heap's end. The data is kept, but isn't called sound. We could instead let a walk from an end
   overrule a lone tag, but then the free block in an unfinished merge could be offered.
-- **Should a lone tag count if no believed chain is beside it?** Today it doesn't, so a stale chain
-  in its block can pass for real, as README.md says. Counting it would let any stale head in a
-  damaged span fence off the rest of the heap. Raising `--min-chain` lowers the risk.
 - **Is one link that leaps over two or more free blocks evidence against them?** Today, unless it's
   returned, only its own block is fenced off, and they're still offered, since their tags and links
   agree. Otherwise one bad word could fence off a whole list.
@@ -26,6 +23,8 @@
    same in the copy.
 5. The repaired copy is an undamaged heap.
 6. No snapshot, however mangled, crashes the examiner or takes it more than near-linear time.
+7. No byte is offered as free while a valid tag, in a span that the chains leave doubtful, says that
+   it's used. The time stays near-linear, however many such tags overlap.
 
 ## Other rules
 - A doubtful span has one finding, which names only the first damage in it.
@@ -42,6 +41,8 @@
   doubted, unless its target links back.
 - A list is followed through other blocks and doubtful spans only while each step links back. It's
   never followed against its order, or on from a free block of another list.
+- Each free block that a used tag disputes is its own span. If the lists put it in doubt too, it has
+  their finding. Tags inside it dispute nothing further.
 - A fenced block from an earlier repair isn't a finding, and nor are two free blocks side by side.
 - The copy is written before the report, whole or not at all, and replaces any file of its name.
 - A fence's foot takes the place of the last bytes before a cut, even if they were live data.

@@ -8,6 +8,7 @@ import ./header
 import ./layout { Layout }
 import ./lists
 import ./offers
+import ./used_tags
 
 // The findings are in address order. Each doubtful span has one, and the rest are about the header.
 pub data Examination { layout: Layout, forward: Chain, backward: Chain, findings: List<Finding> }
@@ -57,7 +58,12 @@ pub fn examine(heap: [u8], min_length: MinLength = chains.default_min_length) ->
     format.undamaged_if_linked(heap, layout)
   }
 
+  // Both checks go by the layout as the chains left it, and the lists' findings take precedence.
+  reaches = used_tags.find_reaches(heap, layout)
   found.append(lists.check(heap, edit layout))
+  spec listed = layout
+  found.append(used_tags.doubt_free_blocks(reaches, edit layout))
+  proof offers.stay_safe(heap, listed, layout)
   found.sort_by_int(finding => finding.start)
   Examination { layout, forward: survey.forward, backward: survey.backward, findings: found }
 }

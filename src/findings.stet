@@ -18,6 +18,7 @@ pub type Problem =
   | smashed_tag(at: Size)
   | lost_page(at: Size)
   | overlap
+  | called_used
   | cut_short
   | beyond_heap
   // Between the tags and the free lists.
@@ -60,6 +61,7 @@ pub fn Problem.evidence(self) -> Text {
     :smashed_tag(at) => "the tag at {address(at)} is written over"
     :lost_page(at) => "the page at {address(at)} is all zeros"
     :overlap => "other tags lay claim to the same bytes as these blocks"
+    :called_used => "the tags say free, but a tag in a doubtful span says used"
     :cut_short => "the snapshot ends in the middle of a block"
     :beyond_heap => "the header says that the heap ends before these bytes"
     :bad_link(side, found, expected) =>
@@ -83,6 +85,7 @@ pub fn Problem.culprit(self) -> Text {
     :flipped_bit(..) => "a flipped bit"
     :lost_page(_) => "a page that was lost or wiped"
     :overlap => "an unfinished merge or split, or else stale tags near other damage"
+    :called_used => "stale tags near other damage"
     :cut_short => "a snapshot that was cut short"
     :beyond_heap => "a snapshot that was added to"
     :bad_link(_, found, expected) if lone_bit(found ^ u64(expected)) is not none => "a flipped bit"

@@ -16,6 +16,12 @@ pub spec fn are_safe(heap: [u8], layout: Layout) -> Bool {
   }
 }
 
+// Doubting more blocks never makes the others unsafe to offer.
+pub proof fn stay_safe(heap: [u8], before: Layout, after: Layout) {
+  require are_safe(heap, before), after.only_doubts(before)
+  claim are_safe(heap, after)
+}
+
 // Whether every root's links agree with the layout.
 pub spec fn roots_lead_on(heap: [u8], layout: Layout) -> Bool {
   every list in 0..list_count {

@@ -204,9 +204,23 @@ fn Hearing.go_around(edit self, heap: [u8], blocks: [PlainBlock], list: Int, dir
   }
 }
 
+// Returns the used blocks that are described by a head or a foot outside all the trusted blocks.
+fn used_by_doubtful_tags(heap: [u8], blocks: [PlainBlock]) -> List<PlainBlock> {
+  var described = List<PlainBlock>()
+  for at in 256..heap.size by 8 {
+    for tag in [head_at(heap, at), foot_before(heap, at + 8)] {
+      if tag is some(block) and block.state == used and not blocks.any(b => b.start <= at < b.end) {
+        described.push(block)
+      }
+    }
+  }
+
+  described
+}
+
 pub data Verdict { sound: List<PlainBlock>, bad_roots: Int }
 
-// Returns what's left of the trusted blocks once the free lists have had their say.
+// Returns what's left of the trusted blocks once the lists and other tags have had their say.
 pub fn verdict(heap: [u8], min_length: Int) -> Verdict {
   blocks = trusted(heap, min_length)
   var hearing = Hearing {}
@@ -214,10 +228,12 @@ pub fn verdict(heap: [u8], min_length: Int) -> Verdict {
     for direction in [1, -1] { hearing.go_around(heap, blocks, list, direction) }
   }
 
+  maybe_live = used_by_doubtful_tags(heap, blocks)
   Verdict {
     sound: blocks.filter(block => {
       not hearing.doubted.has(block.start)
         and (block.state != free or hearing.linked_back_to.has(block.start))
+        and (block.state != free or not maybe_live.any(other => overlaps(other, block)))
     }),
     bad_roots: hearing.doubted.count(node => node < 256),
   }

@@ -47,6 +47,11 @@ pub fn add_head(edit heap: [u8], first_cell: Int, drawing: Str) {
   heap.store_le64(cell(first_cell), blocks_in(drawing, first_cell)[0].tag())
 }
 
+pub fn add_foot(edit heap: [u8], first_cell: Int, drawing: Str) {
+  block = blocks_in(drawing, first_cell)[0]
+  heap.store_le64(block.foot(), block.tag())
+}
+
 pub fn smash_head(edit heap: [u8], number: Int) { heap[cell(number)..][..8].fill('A') }
 pub fn smash_foot(edit heap: [u8], number: Int) { heap[cell(number + 1) - 8..][..8].fill('A') }
 

@@ -36,15 +36,24 @@ def examine_and_repair(options=""):
     return report
 
 
-def examine_forged(blocks, link=None, options=""):
-    """Writes the tags of (start, size, state) blocks, and sets the links of each to link(start)."""
+def tag(start, size, state):
+    seal = ((start * 0x9E3779B97F4A7C15 ^ (size | state)) * 0xD6E8FEB86659FD93) % 2**64 >> 40
+    return seal << 40 | size | state
+
+
+def examine_forged(blocks, link=None, options="", other_words=()):
+    """Writes the tags of (start, size, state) blocks, and sets the links of each to link(start).
+
+    Then it writes each (offset, word) of other_words.
+    """
     words = array("Q", bytes(SIZE))
     words[0], words[1] = int.from_bytes(b"HEAPSNP1", "little"), SIZE
     for start, size, state in blocks:
-        seal = ((start * 0x9E3779B97F4A7C15 ^ (size | state)) * 0xD6E8FEB86659FD93) % 2**64 >> 40
-        words[start // 8] = words[(start + size) // 8 - 1] = seal << 40 | size | state
+        words[start // 8] = words[(start + size) // 8 - 1] = tag(start, size, state)
         if link:
             words[start // 8 + 1], words[start // 8 + 2] = link(start)
+    for offset, word in other_words:
+        words[offset // 8] = word
     with open("damaged", "wb") as file:
         words.tofile(file)
     return examine_and_repair(options)
@@ -90,3 +99,22 @@ def run_of_used(start):
 
 by_turns = ((at, 32, USED if at % 64 else FREE) for at in range(256, SIZE, 32))
 assert spans(examine_forged(by_turns, run_of_used), "used") == 0
+
+# The middle half of the heap is one free list. Every lone head before it covers all of that, and so
+# does every lone foot after it.
+middle = range(SIZE // 4, SIZE * 3 // 4, 32)
+
+
+def along_middle(start):
+    return [at if at in middle else 16 for at in [start + 32, start - 32]]
+
+
+heads = [(at, tag(at, middle.stop - at, USED)) for at in range(272, middle.start, 16)]
+feet = [
+    (end - 8, tag(middle.start, end - middle.start, USED))
+    for end in range(middle.stop + 16, SIZE, 16)
+]
+for lone_tags, free_count in [([], len(middle)), (heads, 0), (feet, 0)]:
+    report = examine_forged(((at, 32, FREE) for at in middle), along_middle, other_words=lone_tags)
+    assert spans(report, "free") == free_count
+    assert report.count("a tag in a doubtful span says used") == len(middle) - free_count
