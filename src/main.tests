@@ -1,6 +1,7 @@
 // These tests run the real main on a simulated machine.
+import file_details
 import server/scenarios {
-  CommandResult, check_all_or_nothing, read_file_bytes, run_command, write_file,
+  CommandResult, check_all_or_nothing, main_host, read_file_bytes, run_command, write_file,
 }
 import ./blocks { Block }
 import ./header
@@ -343,6 +344,28 @@ test "--repair won't replace the snapshot" with scenarios {
     expect run_command("examine a --repair ./a")
       == refusal(2, "the repaired copy can't replace the snapshot")
     expect contents("a") == heap
+  })
+}
+
+fn mode_of(path: Path) -> Int? {
+  main_host()
+    .run_function(() => (file_details.metadata(path, follow: true) catch e { panic("{e}") })?.mode)
+}
+
+test "only its owner can read the copy, whether it's new or replaces a file" with scenarios {
+  with_tool(() => {
+    write_file("a", heap_of("fu"))
+    write_file("old", "text")
+    expect mode_of("old") == 0o644
+    for name in ["new", "old"] { expect run_command("examine a -r {name}").exit_code == 0 }
+    expect [mode_of("new"), mode_of("old"), mode_of("a")] == [0o600, 0o600, 0o644]
+  })
+}
+
+test "a sample has the usual mode" with scenarios {
+  with_tool(() => {
+    expect run_command("sample -o a --size 1K").exit_code == 0
+    expect mode_of("a") == 0o644
   })
 }
 

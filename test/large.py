@@ -8,6 +8,8 @@ import filecmp
 import os
 import subprocess
 from array import array
+from concurrent.futures import ThreadPoolExecutor
+from contextlib import suppress
 
 TIME_LIMIT = 60
 SIZE = 32 << 20
@@ -59,6 +61,22 @@ def examine_forged(blocks, link=None, options="", other_words=()):
     return examine_and_repair(options)
 
 
+def modes_while_copying():
+    """Returns every mode that's seen in the copy's folder, where it has another name at first."""
+    os.mkdir("watched")
+    modes = set()
+    with ThreadPoolExecutor() as pool:
+        copying = pool.submit(run, 0, "examine good --repair watched/copy")
+        while not copying.done():
+            for entry in os.scandir("watched"):
+                with suppress(FileNotFoundError):
+                    modes.add(entry.stat().st_mode & 0o777)
+        copying.result()
+    return modes | {os.stat("watched/copy").st_mode & 0o777}
+
+
+os.umask(0o022)
+
 # A large sample is copied exactly, and a damaged one loses little.
 run(0, "sample -o good --size 256M")
 whole = run(0, "examine good --repair copy")
@@ -67,6 +85,9 @@ kinds = "overrun underrun bit-flip half-free write-after-free unlisted still-lis
 run(0, "sample -o damaged --size 256M --times 100" + "".join(f" -d {k}" for k in kinds.split()))
 report = examine_and_repair()
 assert all(spans(report, kind) > 0.99 * spans(whole, kind) for kind in ["used", "free"])
+
+# Nobody else can read the copy even while it's being written.
+assert modes_while_copying() == {0o600}
 
 # A break after every third block. Some of these chains straddle the parts of the parallel search.
 starts = range(256, SIZE - 112, 112)

@@ -18,6 +18,12 @@ expect_text() {
   grep -qF -- "$2" "$1" || { echo "expected '$2' in $1, but got: $(cat "$1")"; exit 1; }
 }
 
+expect_mode() {
+  mode=$(stat -L -c %a "$1")
+  [ "$mode" = "$2" ] || { echo "expected $1 to have mode $2, but got $mode"; exit 1; }
+}
+
+umask 022
 expect_exit 0 "$PROGRAM" sample -o good.heap
 expect_exit 0 "$PROGRAM" examine good.heap --repair copy.heap
 cmp good.heap copy.heap
@@ -33,6 +39,23 @@ ln -s crash.heap link.heap
 cp crash.heap before.heap
 expect_exit 2 "$PROGRAM" examine crash.heap --repair link.heap
 cmp before.heap crash.heap
+
+# The copy is private, whatever the umask and whatever it replaces.
+ln -s target.heap linked.heap
+for mask in 000 022 277; do
+  rm -f new.heap
+  touch old.heap target.heap
+  chmod 666 old.heap target.heap
+  for name in new.heap old.heap linked.heap; do
+    (umask $mask && expect_exit 0 "$PROGRAM" examine good.heap --repair $name)
+    expect_mode $name 600
+  done
+done
+
+# A sample keeps the mode of the file that it replaces.
+chmod 664 old.heap
+expect_exit 0 "$PROGRAM" sample -o old.heap
+expect_mode old.heap 664
 
 expect_exit 0 "$PROGRAM" --help
 expect_text out usage
