@@ -12,8 +12,6 @@
 - **Is one link that leaps over two or more free blocks evidence against them?** Today, unless it's
   returned, only its own block is fenced off, and they're still offered, since their tags and links
   agree. Otherwise one bad word could fence off a whole list.
-- **Should a new copy be as private as the snapshot?** Today it gets the usual permissions for a new
-  file, so the copy of a snapshot that only its owner can read may be readable by everyone.
 
 ## Rules that must always hold
 1. An undamaged heap gives no findings and an identical copy, whatever its blocks hold.
@@ -25,6 +23,7 @@
 6. No snapshot, however mangled, crashes the examiner or takes it more than near-linear time.
 7. No byte is offered as free while a valid tag, in a span that the chains leave doubtful, says that
    it's used. The time stays near-linear, however many such tags overlap.
+8. Only I can read the repaired copy, even while it's being written.
 
 ## Other rules
 - A doubtful span has one finding, which names only the first damage in it.
@@ -45,6 +44,10 @@
   their finding. Tags inside it dispute nothing further.
 - A fenced block from an earlier repair isn't a finding, and nor are two free blocks side by side.
 - The copy is written before the report, whole or not at all, and replaces any file of its name.
+- The copy belongs to whoever ran `examine`, even if it replaces a file that was read-only or
+  someone else's. A sample gets the usual mode for a new file, or keeps that of the one it replaces.
+- The copy can go to a device, or to a pipe by /dev/stdout or /dev/stderr. A file that output is
+  redirected to is refused with exit code 3, and so is any /dev/fd/N.
 - A fence's foot takes the place of the last bytes before a cut, even if they were live data.
 - `sample` lists all the damage that it did, even where later damage undid it or cut it off.
 - A heap that doesn't fit in memory ends the run with exit code 102.

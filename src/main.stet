@@ -4,6 +4,7 @@ import io
 import random
 import settings
 import system
+import unix
 import ./chains
 import ./damage { Damage }
 import ./examiner
@@ -55,14 +56,14 @@ fn examine_snapshot(snapshot: Path, options: ExamineOptions) -> u8 {
   }
 
   // The copy is an undamaged heap, and it's identical if the snapshot was one already.
-  claim before io.save(_, saved, _) {
+  claim before io.save_private(_, saved) {
     is_undamaged(saved)
       and last io.read(_, _) returned bytes
       and if is_undamaged(bytes) { saved == bytes }
   }
 
   // It follows the examination of that snapshot, with its doubtful spans fenced and off the lists.
-  claim before io.save(_, saved, _) {
+  claim before io.save_private(_, saved) {
     last io.read(_, _) returned bytes
       and last examiner.examine(examined, _) returned found
       and examined == bytes
@@ -71,10 +72,10 @@ fn examine_snapshot(snapshot: Path, options: ExamineOptions) -> u8 {
       and every i in 1..found.layout.span_count() { is_kept(found.layout.span(i), bytes, saved) }
   }
 
-  // The copy is made if it's asked for. Nothing else is written, and never over the snapshot.
-  claim if succeeds and options.repair is not none { io.save returned _ }
-  claim before io.save(path, _, _) { io.is_same_file(snapshot, path) returned false }
-  claim never uses files except [io.is_same_file, io.read, io.save]
+  // A private copy is made if it's asked for. Nothing else is written, and never over the snapshot.
+  claim if succeeds and options.repair is not none { io.save_private returned _ }
+  claim before io.save_private(path, _) { io.is_same_file(snapshot, path) returned false }
+  claim never uses files except [io.is_same_file, io.read, io.save_private, io.stat]
 
   copy_path = options.repair?.path()
   var heap = read_snapshot(snapshot, copy_path) catch io.Error(e) { fail Failure.bad_input("{e}") }
@@ -85,7 +86,7 @@ fn examine_snapshot(snapshot: Path, options: ExamineOptions) -> u8 {
   // The copy comes first, so that it's still made if the report is piped to `head`.
   if copy_path is some(path) {
     repair(edit heap, examination.layout)
-    save(path, heap)
+    save_copy(path, heap) catch io.Error(e) { fail Failure.write_failed("{e}") }
   }
 
   io.with_stdout(add => report.write(examination, options.map, add)) catch e {
@@ -103,9 +104,20 @@ fn read_snapshot(snapshot: Path, copy_path: Path?) -> List<u8> {
   io.read(snapshot)
 }
 
-fn save(path: Path, heap: [u8]) {
-  io.save(path, heap) catch e { fail Failure.write_failed("{e}") }
+// Saves the copy with mode 0600.
+fn save_copy(path: Path, heap: [u8]) {
+  // A standard stream is written in place, so a file that it's redirected to would keep its mode.
+  if is_regular_file(path)
+      and (io.is_same_file(path, "/dev/stdout") or io.is_same_file(path, "/dev/stderr")) {
+    fail Failure.write_failed("the copy can't be kept private in redirected output: name a file")
+  }
+
+  // The user's umask could take away some of the owner's access too.
+  _ = unix.ProcessControl.umask(0o077)
+  io.save_private(path, heap)
 }
+
+fn is_regular_file(path: Path) -> Bool { io.stat(path)?.kind == :file }
 
 fn make_sample(options: SampleOptions) -> u8 {
   size = parse_heap_size(options.size)
@@ -115,7 +127,7 @@ fn make_sample(options: SampleOptions) -> u8 {
     fail Failure.bad_input("{option_word(e.damage)} needs a {e.state} block: try a larger --size")
   }
 
-  save(options.out.path(), made.heap)
+  io.save(options.out.path(), made.heap) catch e { fail Failure.write_failed("{e}") }
   io.with_stdout(add => {
     add("made {made.blocks.size.with_noun("block")} in {size.with_noun("byte")}\n")
     for injury in injuries {

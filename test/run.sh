@@ -52,6 +52,17 @@ for mask in 000 022 277; do
   done
 done
 
+# It isn't written to a file that the shell opened, which others may be able to read.
+for name in /dev/stdout /dev/stderr /dev/fd/3; do
+  expect_exit 3 "$PROGRAM" examine good.heap --repair $name 3> third
+  if grep -l HEAPSNP1 out err third; then exit 1; fi
+done
+
+# It can still go down a pipe, or to a device.
+"$PROGRAM" examine good.heap --repair /dev/stdout | cat > piped
+cmp -n 65536 good.heap piped
+expect_exit 0 "$PROGRAM" examine good.heap --repair /dev/null
+
 # A sample keeps the mode of the file that it replaces.
 chmod 664 old.heap
 expect_exit 0 "$PROGRAM" sample -o old.heap
