@@ -319,6 +319,7 @@ test "examine gives 2 for a file that's missing or isn't a heap" with scenarios 
   with_tool(() => {
     expect run_command("examine a") == refusal(2, "\"a\": no such file or folder")
     write_file("a", "hello")
+    expect run_command("examine b --repair a") == refusal(2, "\"b\": no such file or folder")
     expect run_command("examine a")
       == refusal(2, "this isn't a heap snapshot: it's shorter than a heap's header")
   })

@@ -40,6 +40,80 @@ cp crash.heap before.heap
 expect_exit 2 "$PROGRAM" examine crash.heap --repair link.heap
 cmp before.heap crash.heap
 
+# Nor can it if it's piped in, since no file that exists is replaced then.
+examine_piped() { cat a.heap | "$PROGRAM" examine /dev/stdin "$@"; }
+
+expect_refusal() {
+  expect_exit 2 "$@"
+  expect_text err "the copy of a piped snapshot can't replace a file that exists"
+  cmp out /dev/null
+}
+
+printf '%288s' '' | tr ' ' A | tee a.heap unrelated.heap > before.heap
+ln -s a.heap soft.heap
+ln a.heap hard.heap
+for name in a.heap soft.heap hard.heap unrelated.heap; do
+  expect_refusal examine_piped --repair $name
+  cmp before.heap $name
+done
+
+# The refusal comes before the pipe is drained, so it doesn't wait for a writer.
+mkfifo fifo
+expect_refusal timeout 20 "$PROGRAM" examine fifo --repair a.heap
+
+# This writer only makes its file once the pipe is being read.
+timeout 20 sh -c 'tee late.heap < a.heap > fifo' &
+expect_refusal "$PROGRAM" examine fifo --repair late.heap
+wait
+cmp before.heap late.heap
+
+# A pipe still works with a new name, a device or no copy, and a redirected file isn't a pipe.
+cat > report <<END
+forward walk: 0 blocks, then stopped at 0x00000100
+backward walk: 0 blocks, then stopped at 0x00000120
+
+               spans           bytes
+header             1             256
+used               0               0
+free               0               0
+fenced             0               0
+doubtful           1              32
+total              2             288
+
+0x00000000..0x00000008  the header's signature is wrong
+    likely culprit: a stray write, unless this isn't a heap at all
+0x00000008..0x00000010  the header's size, 4702111234474983745, isn't the snapshot's
+    likely culprit: a snapshot that was cut short or added to, or else a stray write
+0x00000010..0x00000100  the header has a wrong link for 15 free lists
+    likely culprit: a stray write
+0x00000100..0x00000120  the tag at 0x00000100 is written over
+    likely culprit: a stray write
+
+4 findings
+END
+for options in '--repair fresh.heap' '--repair /dev/null' ''; do
+  expect_exit 1 examine_piped $options
+  cmp report out
+done
+expect_exit 1 "$PROGRAM" examine /dev/stdin --repair unrelated.heap < a.heap
+cmp report out
+cmp fresh.heap unrelated.heap
+expect_exit 0 "$PROGRAM" examine fresh.heap
+cmp - out <<END
+forward walk: 1 block, all the way
+backward walk: 1 block, all the way
+
+               spans           bytes
+header             1             256
+used               0               0
+free               0               0
+fenced             1              32
+doubtful           0               0
+total              2             288
+
+no findings
+END
+
 # The copy is private, whatever the umask and whatever it replaces.
 ln -s target.heap linked.heap
 for mask in 000 022 277; do
