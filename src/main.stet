@@ -77,6 +77,14 @@ fn examine_snapshot(snapshot: Path, options: ExamineOptions) -> u8 {
   claim before io.save_private(path, _) { io.is_same_file(snapshot, path) returned false }
   claim never uses files except [io.is_same_file, io.read, io.save_private, io.stat]
 
+  // A snapshot that isn't a regular file may have come from any file, so then none is replaced.
+  claim before io.save_private(path, _) {
+    any io.stat(seen) returned stat {
+      (identical(seen, snapshot) and (stat is none or stat?.kind == :file))
+        or (identical(seen, path) and stat?.kind != :file)
+    }
+  }
+
   copy_path = options.repair?.path()
   var heap = read_snapshot(snapshot, copy_path) catch io.Error(e) { fail Failure.bad_input("{e}") }
   examination = examiner.examine(heap, options.min_chain) catch e {
