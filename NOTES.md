@@ -24,6 +24,7 @@
 7. No byte is offered as free while a valid tag, in a span that the chains leave doubtful, says that
    it's used. The time stays near-linear, however many such tags overlap.
 8. Only I can read the repaired copy, even while it's being written.
+9. My snapshot is never replaced by its copy, even when I pipe it in.
 
 ## Other rules
 - A doubtful span has one finding, which names only the first damage in it.
@@ -43,7 +44,10 @@
 - Each free block that a used tag disputes is its own span. If the lists put it in doubt too, it has
   their finding. Tags inside it dispute nothing further.
 - A fenced block from an earlier repair isn't a finding, and nor are two free blocks side by side.
-- The copy is written before the report, whole or not at all, and replaces any file of its name.
+- The copy is written before the report, whole or not at all, and replaces any file of its name,
+  unless that's the snapshot or the snapshot is piped.
+- With a piped snapshot, the copy's name is checked before the pipe is read, and again after it, so
+  a file that `tee` makes on the way is safe too.
 - The copy belongs to whoever ran `examine`, even if it replaces a file that was read-only or
   someone else's. A sample gets the usual mode for a new file, or keeps that of the one it replaces.
 - The copy can go to a device, or to a pipe by /dev/stdout or /dev/stderr. A file that output is

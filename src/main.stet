@@ -104,12 +104,26 @@ fn examine_snapshot(snapshot: Path, options: ExamineOptions) -> u8 {
   if examination.findings.is_empty() { 0 } else { 1 }
 }
 
+// Fails if the copy could replace the snapshot.
 fn read_snapshot(snapshot: Path, copy_path: Path?) -> List<u8> {
-  if copy_path is some(path) and io.is_same_file(snapshot, path) {
+  path = copy_path else return io.read(snapshot)
+  if io.is_same_file(snapshot, path) {
     fail Failure.bad_input("the repaired copy can't replace the snapshot")
   }
 
-  io.read(snapshot)
+  // A pipe can only be read once, so we look before we drain it. We look again afterward, since its
+  // writer may have made the file meanwhile, as `tee` does.
+  is_piped = io.stat(snapshot) is some(stat) and stat.kind is not :file
+  if is_piped { refuse_existing_file(path) }
+  heap = io.read(snapshot)
+  if is_piped { refuse_existing_file(path) }
+  heap
+}
+
+fn refuse_existing_file(path: Path) {
+  if is_regular_file(path) {
+    fail Failure.bad_input("the copy of a piped snapshot can't replace a file that exists")
+  }
 }
 
 // Saves the copy with mode 0600.
