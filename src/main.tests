@@ -15,6 +15,21 @@ fn refusal(exit_code: u8, message: Str) -> CommandResult {
   CommandResult { exit_code, stderr: "heapex: {message}\n" }
 }
 
+test "help goes to standard output, and a bad command line gives 2" with scenarios {
+  with_tool(() => {
+    stdout = """
+      usage: heapex COMMAND
+      Examines damaged heap snapshots, and salvages the blocks that can still be trusted.
+        examine SNAPSHOT  report what's sound and what's damaged
+        sample            make a sample snapshot
+        -h, --help
+
+      """
+    expect run_command("--help") == CommandResult { stdout }
+    expect run_command("") == refusal(2, "a command is needed (see --help)")
+  })
+}
+
 test "sample writes a heap of the size that's asked for" with scenarios {
   with_tool(() => {
     expect run_command("sample -o a --size 288")

@@ -146,7 +146,8 @@ expect_exit 0 "$PROGRAM" --help
 expect_text out usage
 
 # Output that can't be written gives 3, whichever command prints it.
-for command in 'examine good.heap' 'sample -o other.heap'; do
+for command in 'examine good.heap' 'sample -o other.heap' \
+    --help 'examine --help' 'sample --help' -h 'help examine'; do
   expect_exit 3 sh -c "\"\$0\" $command > /dev/full" "$PROGRAM"
   expect_text err 'is incomplete'
 done
