@@ -168,7 +168,20 @@ fn parse_heap_size(text: Str) -> sample.HeapSize? {
   sample.HeapSize.of(try settings.SizeBase.binary.parse_size(text))
 }
 
-fn run(command: Command) -> u8 {
+// If cli printed the help itself, lost output would give the exit code of a crash.
+fn print_help(lines: [LogLine]) -> u8 {
+  io.with_stdout(add => for line in lines { add("{line}\n") }) catch e {
+    fail Failure.write_failed("the help is incomplete: {e}")
+  }
+
+  0
+}
+
+fn run() -> u8 {
+  command = cli.read<Command>("heapex", prints_help: false) catch e {
+    return if e.reason is :help { print_help(e.help) } else { cli.report(e) }
+  }
+
   match command {
     :examine(snapshot, options) => examine_snapshot(snapshot.path(), options)
     :sample(options) => make_sample(options)
@@ -181,8 +194,7 @@ fn report_error(exit_code: u8, message: Str) -> u8 {
 }
 
 fn main() -> u8 {
-  command = cli.read<Command>("heapex") catch e { return cli.report(e) }
-  run(command) catch failure {
+  run() catch failure {
     match failure {
       :bad_input(message) => report_error(2, message)
       :write_failed(message) => report_error(3, message)
