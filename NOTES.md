@@ -1,17 +1,7 @@
 # Notes
 
 ## Open questions
-- **Should a block with one good tag be mended?** The spec fences off conflicting evidence, and
-  whatever hit the tag may have hit the contents too. So it's fenced off, with its contents kept.
-- **Is missing evidence as bad as conflicting evidence?** For free space, we say yes. A free block
-  that no list leads to is fenced off, since losing space is cheaper than handing out live data.
-- **Should one stale head be able to fence off the rest of the heap?** Today it can. If a split
-  stops just before it writes the remainder's head, an old head there may claim everything up to the
-  heap's end. The data is kept, but isn't called sound. We could instead let a walk from an end
-  overrule a lone tag, but then the free block in an unfinished merge could be offered.
-- **Is one link that leaps over two or more free blocks evidence against them?** Today, unless it's
-  returned, only its own block is fenced off, and they're still offered, since their tags and links
-  agree. Otherwise one bad word could fence off a whole list.
+None.
 
 ## Rules that must always hold
 1. An undamaged heap gives no findings and an identical copy, whatever its blocks hold.
@@ -27,6 +17,10 @@
 9. My snapshot is never replaced by its copy, even when I pipe it in.
 
 ## Other rules
+- A block with one good tag is fenced off, with its contents kept. It's never mended.
+- A free block that no list leads to is fenced off.
+- One stale head may fence off the rest of the heap, since the data is kept.
+- One unreturned link that leaps over two or more free blocks puts only its own block in doubt.
 - A doubtful span has one finding, which names only the first damage in it.
 - The header is always classified as the header. It has at most three findings: its signature, its
   size and its roots.
