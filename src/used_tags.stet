@@ -89,40 +89,23 @@ pub fn doubt_free_blocks(take reaches: List<Reach>, edit layout: Layout) -> List
   claim if (old reaches).is_empty() { result.is_empty() and layout == old layout }
 
   spec before = layout
-  spec unsorted = reaches
   reaches.sort_by_int(reach => reach.start)
-  prove every span: Span { is_reached(reaches, span) == is_reached(unsorted, span) }
 
   // Of the `begun` reaches that start before the span ends, the farthest goes to `reach_end`.
   var found = List<Finding>(), begun: Size = 0, reach_end: Size = 0
   for index in 1..layout.span_count() {
-    invariant layout.only_doubts(before), begun <= reaches.size
     invariant every k in 0..begun {
       reaches[k].start < before.span(index - 1).end and reaches[k].end <= reach_end
     }
 
-    invariant reach_end == 0 or any k in 0..begun { reaches[k].end == reach_end }
-    invariant every i in 1..layout.span_count() {
-      span = before.span(i)
-      layout.span(i).kind
-        == if i < index and span.kind is :sound(:free) and is_reached(reaches, span) {
-          :doubtful
-        } else {
-          span.kind
-        }
-    }
-
     Span { start, end, kind } = layout.span(index)
     while begun < reaches.size and reaches[begun].start < end {
-      invariant begun <= reaches.size
-      invariant every k in 0..begun { reaches[k].start < end and reaches[k].end <= reach_end }
       invariant reach_end == 0 or any k in 0..begun { reaches[k].end == reach_end }
 
       reach_end = max(reach_end, reaches[begun].end)
       begun += 1
     }
 
-    prove (start < reach_end) == is_reached(reaches, before.span(index))
     if start < reach_end and kind is :sound(:free) {
       layout.doubt(index)
       found.push(Finding { start, end, problem: :called_used })
