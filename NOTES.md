@@ -15,13 +15,27 @@ None.
    it's used. The time stays near-linear, however many such tags overlap.
 8. Only I can read the repaired copy, even while it's being written.
 9. My snapshot is never replaced by its copy, even when I pipe it in.
+10. Each byte of a doubtful span is in exactly one piece, and each piece that isn't unknown has a
+    valid tag that describes it.
+11. `--explain` and `--at` never change the spans, the exit code or the copy, and the time stays
+    near-linear.
+12. A scar quotes only my snapshot's bytes, even with `--repair`, and never a sound block's.
 
 ## Other rules
 - A block with one good tag is fenced off, with its contents kept. It's never mended.
 - A free block that no list leads to is fenced off.
 - One stale head may fence off the rest of the heap, since the data is kept.
 - One unreturned link that leaps over two or more free blocks puts only its own block in doubt.
-- A doubtful span has one finding, which names only the first damage in it.
+- A doubtful span has one finding, which names only the first damage in it. `--explain` adds the
+  span's pieces and scars, and then the finding only keeps its own culprit if there's no scar.
+- A valid tag whose block doesn't fit ends that run of pieces, even if another tag's block would fit.
+- From a span's end, a lost foot is made up for by the largest block that lies in what's left. A
+  head inside one of the earlier pieces doesn't count.
+- A valid tag isn't broken even if it describes another block than its piece, so it leaves no scar.
+- A last page that the snapshot cuts short counts as all zeros if what's there of it is.
+- `--at` speaks of the snapshot, even with `--repair`, so the copy's padding is past the end.
+- An offset's hex digits may be in either case, but `0X`, a sign, a space or `_` is refused. A
+  leading zero doesn't make it octal.
 - The header is always classified as the header. It has at most three findings: its signature, its
   size and its roots.
 - Any file of 256 bytes or more is examined, even with no signature and no sound block.
