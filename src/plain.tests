@@ -238,3 +238,43 @@ pub fn verdict(heap: [u8], min_length: Int) -> Verdict {
     bad_roots: hearing.doubted.count(node => node < 256),
   }
 }
+
+// An unknown piece has no state, which is 0, and no tags.
+pub data PlainPiece { block: PlainBlock, has_head: Bool = false, has_foot: Bool = false }
+
+fn size_of(block: PlainBlock) -> Int { block.end - block.start }
+
+fn piece_of(heap: [u8], block: PlainBlock) -> PlainPiece {
+  has_head = head_at(heap, block.start) == block
+  PlainPiece { block, has_head, has_foot: foot_before(heap, block.end) == block }
+}
+
+// Returns the pieces of a doubtful span. It searches all that's left for each tag that's lost.
+pub fn pieces(heap: [u8], start: Int, end: Int) -> List<PlainPiece> {
+  offsets = List.filled_by((end - start) / 16 + 1, i => start + 16 * i)
+  heads = offsets.filter_map(at => head_at(heap, at))
+  feet = offsets.filter_map(at => foot_before(heap, at))
+
+  var found = List<PlainPiece>(), low = start, high = end
+  loop {
+    fitting = feet.filter(block => block.start == low and block.end <= high)
+    block = head_at(heap, low) else fitting.max_by(size_of) else break
+    if block.end > high { break }
+    found.push(piece_of(heap, block))
+    low = block.end
+  }
+
+  while high % 16 == 0 and (end < heap.size or word(heap, 8) == u64(heap.size)) {
+    fitting = heads.filter(block => block.end == high and block.start >= low)
+    block = foot_before(heap, high) else fitting.max_by(size_of) else break
+    if block.start < low { break }
+    found.push(piece_of(heap, block))
+    high = block.start
+  }
+
+  if low < high {
+    found.push(PlainPiece { block: PlainBlock { start: low, end: high, state: 0 } })
+  }
+
+  found.sorted_by(piece => piece.block.start)
+}

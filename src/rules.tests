@@ -6,8 +6,9 @@ import ./chains
 import ./damage { Damage }
 import ./examiner { examine }
 import ./header { Side }
-import ./layout { Layout }
-import ./plain { PlainBlock, overlaps }
+import ./layout { Layout, Span }
+import ./pieces
+import ./plain { PlainBlock, PlainPiece, overlaps }
 import ./repair { repair }
 import ./sample { Sample }
 import ./sketch { add_stale, cell, heap_of }
@@ -50,6 +51,7 @@ fn check_rules(heap: [u8], min_length: Int) -> List<PlainBlock> {
     expect block.state == if span.kind is :sound(state) { Int(state.code) } else { plain.fenced }
     expect result.findings.count(finding => finding.start == span.start)
       == Int(span.kind is :doubtful)
+    if span.kind is :doubtful { check_pieces(heap, span) }
 
     // Only a new fence's tags and a free block's links may change.
     (from, to) = match span.kind {
@@ -62,6 +64,19 @@ fn check_rules(heap: [u8], min_length: Int) -> List<PlainBlock> {
   }
 
   sound_blocks(result.layout)
+}
+
+fn check_pieces(heap: [u8], span: Span) {
+  found = pieces.split(heap, span).map(piece => match piece {
+    :known(block, tags) => PlainPiece {
+      block: as_plain(block),
+      has_head: tags != :foot,
+      has_foot: tags != :head,
+    }
+    :unknown(start, end) => PlainPiece { block: PlainBlock { start, end, state: 0 } }
+  })
+
+  expect found == plain.pieces(heap, span.start, span.end)
 }
 
 // A block has to begin or end beside a sound block, and at each end of the heap. So a valid tag
@@ -352,4 +367,42 @@ fn tangled_heap(edit rng: Rng) -> List<u8> {
   for _ in 0..rng.below(3) { heap.store_le64(nodes[rng.between(1, 7)], 0) }
   if rng.below(4) == 0 { heap.truncate(nodes[rng.between(4, 7)] + 8 * rng.below(5)) }
   heap
+}
+
+// A forged heap is still mostly whole. These have lone tags all over, and most blocks lose one tag
+// or both, by as little as a bit.
+test "the rules hold for heaps that are littered with tags" (seed: Int) {
+  var rng = random.new(seed)
+  for _ in 0..10 { _ = check_rules(littered_heap(edit rng), 3) }
+}
+
+fn littered_heap(edit rng: Rng) -> List<u8> {
+  var heap = heap_of("u".repeat(8)), start = cell(0)
+  heap[start..].fill(0xaa)
+  while start < heap.size {
+    block = small_block(start, heap.size, edit rng)
+    block.write_tags(edit heap)
+    for tag in [block.start, block.foot()] {
+      match rng.below(6) {
+        0 => heap[tag + rng.below(8)] ^= u8(1) << rng.below(8)
+        1 => heap[tag + rng.below(8)..tag + 8].fill(0)
+        else => {}
+      }
+    }
+
+    start = block.end
+  }
+
+  for _ in 0..rng.below(16) {
+    stale = small_block(cell(0) + 16 * rng.below(32), heap.size, edit rng)
+    heap.store_le64(if rng.below(2) == 0 { stale.start } else { stale.foot() }, stale.tag())
+  }
+
+  if rng.below(4) == 0 { heap.truncate(rng.between(cell(0), heap.size)) }
+  heap
+}
+
+fn small_block(start: Size, limit: Size, edit rng: Rng) -> Block {
+  end = min(start + 16 * rng.between(1, 6), limit)
+  Block { start, end, state: if end - start == 16 { :fenced } else { State.all[rng.below(3)] } }
 }
