@@ -46,12 +46,12 @@ fn find_by_foot(heap: [u8], start: Size, limit: Size) -> Block? {
   none
 }
 
-fn flipped_bit(heap: [u8], tag_offset: Size, expected: u64) -> Problem? {
+pub fn flipped_bit(heap: [u8], tag_offset: Size, expected: u64) -> Problem? {
   bit = try lone_bit(heap.load_le64(tag_offset) ^ expected)
   :flipped_bit(tag_offset + bit / 8, bit % 8)
 }
 
-fn lost_page(heap: [u8], offset: Size) -> Problem? {
+pub fn lost_page(heap: [u8], offset: Size) -> Problem? {
   page = offset / page_size * page_size
   if heap[page..].first_items(page_size).all(byte => byte == 0) { :lost_page(page) } else { none }
 }

@@ -278,3 +278,64 @@ pub fn pieces(heap: [u8], start: Int, end: Int) -> List<PlainPiece> {
 
   found.sorted_by(piece => piece.block.start)
 }
+
+pub data PlainScar { start: Int, end: Int, quote: List<u8>, culprits: List<Text> }
+
+// A byte of a broken tag has the bits that differ from its piece's tag.
+type ByteKind = fine | unknown | broken(wrong_bits: u8)
+
+fn kind_of_byte(heap: [u8], block: PlainBlock, at: Int) -> ByteKind {
+  if block.state == 0 { return :unknown }
+  is_broken = (at < block.start + 8 and head_at(heap, block.start) is none)
+    or (at >= block.end - 8 and foot_before(heap, block.end) is none)
+  if is_broken { :broken(heap[at] ^ tag_of(block).le_bytes()[at % 8]) } else { :fine }
+}
+
+// Returns the scars of a doubtful span, going a byte at a time.
+pub fn scars(heap: [u8], start: Int, end: Int) -> List<PlainScar> {
+  blocks = pieces(heap, start, end).map(piece => piece.block)
+  kinds = blocks.flat_map(block => {
+    List.filled_by(size_of(block), i => kind_of_byte(heap, block, block.start + i))
+  })
+
+  var found = List<PlainScar>(), at = start
+  for run in kinds.chunks_by(kind => kind is :fine) {
+    if run.any(kind => kind is :broken(_)) {
+      first = at + (run.find_where(kind => kind != :broken(0)) else panic("no byte is wrong"))
+      last = at + (run.find_last_where(kind => kind != :broken(0)) else panic("no byte is wrong"))
+      quote = copy heap[first..min(first + 32, last + 1)]
+      culprits = culprits_of(heap, blocks, run, first, last)
+      found.push(PlainScar { start: first, end: last + 1, quote, culprits })
+    }
+
+    at += run.size
+  }
+
+  found
+}
+
+fn culprits_of(
+  heap: [u8],
+  blocks: [PlainBlock],
+  run: [ByteKind],
+  first: Int,
+  last: Int,
+) -> List<Text> {
+  page = first - first % 4096
+  if heap[page..min(page + 4096, heap.size)].all(byte => byte == 0) {
+    return ["a page that was lost or wiped"]
+  }
+
+  var found = List<Text>()
+  wrong_bits = run.sum(kind => if kind is :broken(bits) { bits.count_ones() } else { 0 })
+  if not run.has(:unknown) and wrong_bits == 1 { found.push("a flipped bit") }
+  for block in blocks.filter(piece => piece.state == used) {
+    name = "the block at 0x{block.start.hex(8)} ({size_of(block)} bytes)"
+    if [block.end - 8, block.end - 7].has(first) { found.push("a write past the end of {name}") }
+    if [block.start + 6, block.start + 7].has(last) {
+      found.push("a write before the start of {name}")
+    }
+  }
+
+  if found.is_empty() { ["a stray write"] } else { found }
+}

@@ -7,10 +7,11 @@ import ./damage { Damage }
 import ./examiner { examine }
 import ./header { Side }
 import ./layout { Layout, Span }
-import ./pieces
-import ./plain { PlainBlock, PlainPiece, overlaps }
+import ./pieces { Piece }
+import ./plain { PlainBlock, PlainPiece, PlainScar, overlaps }
 import ./repair { repair }
 import ./sample { Sample }
+import ./scars
 import ./sketch { add_stale, cell, heap_of }
 
 fn as_plain(block: Block) -> PlainBlock {
@@ -51,7 +52,7 @@ fn check_rules(heap: [u8], min_length: Int) -> List<PlainBlock> {
     expect block.state == if span.kind is :sound(state) { Int(state.code) } else { plain.fenced }
     expect result.findings.count(finding => finding.start == span.start)
       == Int(span.kind is :doubtful)
-    if span.kind is :doubtful { check_pieces(heap, span) }
+    if span.kind is :doubtful { check_pieces_and_scars(heap, span) }
 
     // Only a new fence's tags and a free block's links may change.
     (from, to) = match span.kind {
@@ -66,17 +67,27 @@ fn check_rules(heap: [u8], min_length: Int) -> List<PlainBlock> {
   sound_blocks(result.layout)
 }
 
-fn check_pieces(heap: [u8], span: Span) {
-  found = pieces.split(heap, span).map(piece => match piece {
+fn as_plain_piece(piece: Piece) -> PlainPiece {
+  match piece {
     :known(block, tags) => PlainPiece {
       block: as_plain(block),
       has_head: tags != :foot,
       has_foot: tags != :head,
     }
     :unknown(start, end) => PlainPiece { block: PlainBlock { start, end, state: 0 } }
+  }
+}
+
+fn check_pieces_and_scars(heap: [u8], span: Span) {
+  found = pieces.split(heap, span)
+  expect found.map(as_plain_piece) == plain.pieces(heap, span.start, span.end)
+
+  marks = scars.find(heap, span, found).map(scar => {
+    culprits = scar.suspects.map(problem => problem.culprit())
+    PlainScar { start: scar.start, end: scar.end, quote: scar.quote, culprits }
   })
 
-  expect found == plain.pieces(heap, span.start, span.end)
+  expect marks == plain.scars(heap, span.start, span.end)
 }
 
 // A block has to begin or end beside a sound block, and at each end of the heap. So a valid tag
