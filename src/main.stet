@@ -8,6 +8,7 @@ import unix
 import ./chains
 import ./damage { Damage }
 import ./examiner
+import ./explanations
 import ./findings { address }
 import ./format { is_undamaged }
 import ./repair { is_kept, repair }
@@ -22,6 +23,7 @@ type Command =
 data ExamineOptions {
   repair: cli.File?,  // write a repaired copy to this file
   map: Bool,          // list every block and span
+  explain: Bool,      // show the pieces and scars of each doubtful span
   // how many agreeing blocks it takes to regain footing
   min_chain: chains.MinLength = chains.default_min_length,
 }
@@ -91,13 +93,16 @@ fn examine_snapshot(snapshot: Path, options: ExamineOptions) -> u8 {
     fail Failure.bad_input("this isn't a heap snapshot: {e.reason}")
   }
 
+  // The repair overwrites the snapshot in memory, so whatever the report needs of it is read now.
+  explained = if options.explain { explanations.explain(heap, examination.layout) } else { Map() }
+
   // The copy comes first, so that it's still made if the report is piped to `head`.
   if copy_path is some(path) {
     repair(edit heap, examination.layout)
     save_copy(path, heap) catch io.Error(e) { fail Failure.write_failed("{e}") }
   }
 
-  io.with_stdout(add => report.write(examination, options.map, add)) catch e {
+  io.with_stdout(add => report.write(examination, options.map, explained, add)) catch e {
     fail Failure.write_failed("the report is incomplete: {e}")
   }
 

@@ -426,3 +426,215 @@ test "the report words each kind of damage in its own way" with scenarios {
     expect run_command("examine a").stdout.contains("likely culprit: {words}\n")
   })
 }
+
+const five_kinds = "--seed 2 -d overrun -d write-after-free -d bit-flip -d half-free -d lost-page"
+
+test "--explain shows each doubtful span's pieces and scars, from before the repair"
+    with scenarios {
+  with_tool(() => {
+    expect run_command("sample -o crash.heap {five_kinds}").stdout.lines() == [
+      "made 216 blocks in 65,536 bytes",
+      "overrun at 0x0000e440",
+      "write-after-free at 0x000009b0",
+      "bit-flip at 0x00001540",
+      "half-free at 0x0000cd90",
+      "lost-page at 0x00004000",
+    ]
+    stdout = """
+      forward walk: 49 blocks, then stopped at 0x00001540
+      backward walk: 52 blocks, then stopped at 0x0000e520
+
+                     spans           bytes
+      header             1             256
+      used             147          18,128
+      free              50           7,856
+      fenced             0               0
+      doubtful           5          39,296
+      total            203          65,536
+
+      0x000009b0..0x00000a00  the next link is 0x4f4f4f4f4f4f4f4f, where the tags call for 0x00000e50
+          likely culprit: a write to this block after it was freed
+          0x000009b0..0x00000a00  free, by both tags
+      0x00001540..0x000015b0  two tags agree but for bit 6 of the byte at 0x000015ad
+          0x00001540..0x000015b0  used, by its head
+          scar 0x000015ad..0x000015ae  "\\xdd"
+              likely culprit: a flipped bit
+      0x00003440..0x0000c8f0  the page at 0x00004000 is all zeros
+          0x00003440..0x00004290  used, by its head
+          0x00004290..0x00004b90  unknown
+          0x00004b90..0x0000c8f0  used, by its foot
+          scar 0x00004288..0x00004b98  "\\x00\\x00\\x00\\x00\\x00\\x00\\x00\\x00\\x00\\x00\\x00\\x00\\x00\\x00\\x00\\x00\\x00\\x00\\x00\\x00\\x00\\x00\\x00\\x00\\x00\\x00\\x00\\x00\\x00\\x00\\x00\\x00"...
+              likely culprit: a page that was lost or wiped
+      0x0000cd90..0x0000d0c0  this head and the foot at 0x0000d0b8 are valid, but differ
+          likely culprit: an update that stopped halfway, to the block at 0x0000cd90 (816 bytes)
+          0x0000cd90..0x0000d0c0  free, by its head
+      0x0000e440..0x0000e520  the foot at 0x0000e4a8 is written over, but not its head
+          0x0000e440..0x0000e4b0  used, by its head
+          0x0000e4b0..0x0000e520  used, by its foot
+          scar 0x0000e4a8..0x0000e4b8  "OOOOOOOOOOOOOOOO"
+              likely culprit: a write past the end of the block at 0x0000e440 (112 bytes), or a write before the start of the block at 0x0000e4b0 (112 bytes)
+
+      5 findings
+
+      """
+    expect run_command("examine crash.heap --explain --repair fixed.heap")
+      == CommandResult { exit_code: 1, stdout }
+
+    on_the_copy = """
+      forward walk: 202 blocks, all the way
+      backward walk: 202 blocks, all the way
+
+                     spans           bytes
+      header             1             256
+      used             147          18,128
+      free              50           7,856
+      fenced             5          39,296
+      doubtful           0               0
+      total            203          65,536
+
+      no findings
+
+      """
+    expect run_command("examine fixed.heap --explain") == CommandResult { stdout: on_the_copy }
+  })
+}
+
+// Returns a heap of used blocks that end at these offsets, and whose roots are lost.
+fn heap_with_ends(ends: [Size]) -> List<u8> {
+  var heap = List.filled(ends[ends.size - 1], u8('.')), start: Size = 256
+  for end in ends {
+    Block { start, end, state: :used }.write_tags(edit heap)
+    start = end
+  }
+
+  header.Writer.new().finish(edit heap)
+  heap[16..256].fill(0)
+  heap
+}
+
+fn scribble(edit heap: [u8], at: Size, bytes: [u8]) { heap[at..][..bytes.size].copy_from(bytes) }
+
+test "--explain tells apart several writes in one span, and escapes what they wrote"
+    with scenarios {
+  with_tool(() => {
+    var heap =
+      heap_with_ends([0x160, 0x490, 0x4b0, 0x4d0, 0x500, 0x710, 0x750, 0x7c0, 0x800, 0x870])
+    heap[0x488] = 0
+    scribble(edit heap, 0x4c8, "/etc/passwd")
+    scribble(edit heap, 0x70c, "underrun-12!")
+    scribble(edit heap, 0x7b8, "say \"hi\"\\\u{1b}[2J\n\u{7f}~")
+    write_file("row.heap", heap)
+    stdout = """
+      forward walk: 1 block, then stopped at 0x00000160
+      backward walk: 1 block, then stopped at 0x00000800
+
+                     spans           bytes
+      header             1             256
+      used               2             208
+      free               0               0
+      fenced             0               0
+      doubtful           1           1,696
+      total              4           2,160
+
+      0x00000010..0x00000100  the header has a wrong link for 15 free lists
+          likely culprit: a stray write
+      0x00000160..0x00000800  the foot at 0x00000488 is written over, but not its head
+          0x00000160..0x00000490  used, by its head
+          0x00000490..0x000004b0  used, by both tags
+          0x000004b0..0x000004d0  used, by its head
+          0x000004d0..0x00000500  used, by its foot
+          0x00000500..0x00000710  used, by its head
+          0x00000710..0x00000750  used, by its foot
+          0x00000750..0x000007c0  used, by its head
+          0x000007c0..0x00000800  used, by its foot
+          scar 0x00000488..0x00000489  "\\x00"
+              likely culprit: a write past the end of the block at 0x00000160 (816 bytes)
+          scar 0x000004c8..0x000004d3  "/etc/passwd"
+              likely culprit: a write past the end of the block at 0x000004b0 (32 bytes)
+          scar 0x0000070c..0x00000718  "underrun-12!"
+              likely culprit: a write before the start of the block at 0x00000710 (64 bytes)
+          scar 0x000007b8..0x000007c8  "say \\x22hi\\x22\\x5c\\x1b[2J\\x0a\\x7f~"
+              likely culprit: a write past the end of the block at 0x00000750 (112 bytes), or a write before the start of the block at 0x000007c0 (64 bytes)
+
+      2 findings
+
+      """
+    expect run_command("examine row.heap --explain") == CommandResult { exit_code: 1, stdout }
+  })
+}
+
+test "a long scar takes in unknown bytes, and is quoted in part" with scenarios {
+  with_tool(() => {
+    var heap = heap_with_ends([0x160, 0x1b0, 0x520, 0x660, 0x770])
+    heap[0x1a8..0x528].fill('Q')
+    heap.store_le64(0x548, Block { start: 0x520, end: 0x550, state: :free }.tag())
+    write_file("long.heap", heap)
+    stdout = """
+      forward walk: 1 block, then stopped at 0x00000160
+      backward walk: 1 block, then stopped at 0x00000660
+
+                     spans           bytes
+      header             1             256
+      used               2             368
+      free               0               0
+      fenced             0               0
+      doubtful           1           1,280
+      total              4           1,904
+
+      0x00000010..0x00000100  the header has a wrong link for 15 free lists
+          likely culprit: a stray write
+      0x00000160..0x00000660  the foot at 0x000001a8 is written over, but not its head
+          0x00000160..0x000001b0  used, by its head
+          0x000001b0..0x00000520  unknown
+          0x00000520..0x00000660  used, by its foot
+          scar 0x000001a9..0x00000528  "QQQQQQQQQQQQQQQQQQQQQQQQQQQQQQQQ"...
+              likely culprit: a write past the end of the block at 0x00000160 (80 bytes), or a write before the start of the block at 0x00000520 (320 bytes)
+
+      2 findings
+
+      """
+    expect run_command("examine long.heap --explain") == CommandResult { exit_code: 1, stdout }
+  })
+}
+
+fn cut_heap() -> List<u8> {
+  var heap = heap_with_ends([0x160, 0x490, 0x4b0, 0x530])
+  scribble(edit heap, 0x160, "headhead")
+  scribble(edit heap, 0x488, "footfootheadhead")
+  heap.truncate(0x4b0)
+  heap
+}
+
+test "a foot just before a cut makes no piece" with scenarios {
+  with_tool(() => {
+    write_file("cut.heap", cut_heap())
+    stdout = """
+      forward walk: 1 block, then stopped at 0x00000160
+      backward walk: 0 blocks, then stopped at 0x000004b0
+
+                     spans           bytes
+      header             1             256
+      used               1              96
+      free               0               0
+      fenced             0               0
+      doubtful           1             848
+      total              3           1,200
+
+      0x00000000..0x00000100  header
+      0x00000100..0x00000160  used
+      0x00000160..0x000004b0  doubtful
+
+      0x00000008..0x00000010  the header's size, 1328, isn't the snapshot's
+          likely culprit: a snapshot that was cut short or added to, or else a stray write
+      0x00000010..0x00000100  the header has a wrong link for 15 free lists
+          likely culprit: a stray write
+      0x00000160..0x000004b0  the tag at 0x00000160 is written over
+          likely culprit: a stray write
+          0x00000160..0x000004b0  unknown
+
+      3 findings
+
+      """
+    expect run_command("examine cut.heap --explain --map") == CommandResult { exit_code: 1, stdout }
+  })
+}

@@ -2,8 +2,11 @@
 import ./blocks { header_size }
 import ./chains { Chain }
 import ./examiner { Examination }
+import ./explanations { Explanation }
 import ./findings { Finding, address }
 import ./layout { Kind, Layout }
+import ./pieces { Piece }
+import ./scars { Scar }
 
 const kinds: List<Kind> = [:header, :sound(:used), :sound(:free), :sound(:fenced), :doubtful]
 
@@ -25,7 +28,12 @@ fn name_of(kind: Kind) -> Str {
 }
 
 // Passes the report to `add` in pieces, since the map of a large heap has millions of lines.
-pub fn write<E>(examination: Examination, has_map: Bool, add: fn([u8]) fails E) {
+pub fn write<E>(
+  examination: Examination,
+  has_map: Bool,
+  explained: Map<Size, Explanation>,
+  add: fn([u8]) fails E,
+) {
   Examination { layout, forward, backward, findings: found } = examination
   add(walk_line("forward", forward, forward.end, layout.size()))
   add(walk_line("backward", backward, backward.start, header_size))
@@ -39,7 +47,14 @@ pub fn write<E>(examination: Examination, has_map: Bool, add: fn([u8]) fails E) 
     add("\n")
   }
 
-  for finding in found { add(finding_lines(finding)) }
+  for finding in found {
+    if explained.get(finding.start) is some(explanation) {
+      write_explained(finding, explanation, add)
+    } else {
+      add(evidence_line(finding) + culprit_line(finding))
+    }
+  }
+
   add(if found.is_empty() { "no findings\n" } else { "\n{found.size.with_noun("finding")}\n" })
 }
 
@@ -74,7 +89,46 @@ fn row(name: Str, spans: Str, bytes: Str) -> Text {
   "{name.pad_end(8)} {spans.pad_start(11)} {bytes.pad_start(15)}\n"
 }
 
-fn finding_lines(finding: Finding) -> Text {
+fn evidence_line(finding: Finding) -> Text {
   "{range(finding.start, finding.end)}  {finding.problem.evidence()}\n"
-    + "    likely culprit: {finding.problem.culprit()}\n"
+}
+
+fn culprit_line(finding: Finding) -> Text { "    likely culprit: {finding.problem.culprit()}\n" }
+
+fn write_explained<E>(finding: Finding, explanation: Explanation, add: fn([u8]) fails E) {
+  add(evidence_line(finding))
+  if explanation.scars.is_empty() { add(culprit_line(finding)) }
+  for piece in explanation.pieces {
+    add("    {range(piece.start(), piece.end())}  {describe(piece)}\n")
+  }
+
+  for scar in explanation.scars { add(scar_lines(scar)) }
+}
+
+fn describe(piece: Piece) -> Text {
+  match piece {
+    :known(block, tags) => "{block.state.name}, by {tags.words}"
+    :unknown(..) => "unknown"
+  }
+}
+
+fn scar_lines(scar: Scar) -> Text {
+  ellipsis: Str = if scar.end - scar.start > scar.quote.size { "..." } else { "" }
+  culprits = scar.suspects.map(problem => problem.culprit()).join(", or ")
+  "    scar {range(scar.start, scar.end)}  \"{escaped(scar.quote)}\"{ellipsis}\n"
+    + "        likely culprit: {culprits}\n"
+}
+
+// A heap may hold anything, including a terminal's control codes.
+fn escaped(bytes: [u8]) -> Text {
+  var text = ""
+  for byte in bytes {
+    if byte is ' '..='~' and byte is not '"' | '\\' {
+      text.push(byte)
+    } else {
+      text.add("\\x{byte.hex(2)}")
+    }
+  }
+
+  text
 }

@@ -7,7 +7,7 @@ import ./sample
 
 fn report_on(heap: [u8]) -> List<Text> {
   var text = List<u8>()
-  write(examine(heap), true, piece => text.extend(piece))
+  write(examine(heap), true, Map(), piece => text.extend(piece))
   (text.utf8() else panic("the report isn't text")).lines().map(line => "{line}")
 }
 
@@ -50,4 +50,18 @@ test "the map has each byte once, and the totals add it up" (seed: Int, damages:
   for span in map.filter(span => span.kind == "doubtful") {
     expect lines.count(line => line.starts_with("0x{span.start.hex(8)}..0x{span.end.hex(8)}")) == 2
   }
+}
+
+expect escaped([0x1f, ' ', '!', '"', '\\', '~', 0x7f, 0x80, 0xff]) == `\x1f !\x22\x5c~\x7f\x80\xff`
+
+test "a quote is only followed by dots if it leaves something out" {
+  (end, ending) = each((0x120, ""), (0x121, "..."))
+  scar = Scar {
+    start: 0x100,
+    end,
+    quote: List.filled(32, u8('Z')),
+    suspects: [:smashed_tag(0x100)],
+  }
+
+  expect scar_lines(scar).lines()[0].ends_with("  \"" + "Z".repeat(32) + "\"" + ending)
 }
