@@ -11,6 +11,7 @@ import ./examiner
 import ./explanations
 import ./findings { address }
 import ./format { is_undamaged }
+import ./places { Offset }
 import ./repair { is_kept, repair }
 import ./report
 import ./sample
@@ -24,6 +25,7 @@ data ExamineOptions {
   repair: cli.File?,  // write a repaired copy to this file
   map: Bool,          // list every block and span
   explain: Bool,      // show the pieces and scars of each doubtful span
+  at: List<Offset>,   // say what holds this offset, in decimal or 0x hex
   // how many agreeing blocks it takes to regain footing
   min_chain: chains.MinLength = chains.default_min_length,
 }
@@ -39,7 +41,10 @@ data SampleOptions {
 type Times = Int where it >= 1
 
 Command is cli.Cli
-ExamineOptions is cli.Cli { repair as "-r --repair FILE", min_chain as "--min-chain N" }
+
+ExamineOptions is cli.Cli {
+  repair as "-r --repair FILE", at as "--at OFFSET", min_chain as "--min-chain N"
+}
 
 SampleOptions is cli.Cli {
   out as "-o --out FILE", size as "--size BYTES", damage as "-d --damage"
@@ -95,6 +100,7 @@ fn examine_snapshot(snapshot: Path, options: ExamineOptions) -> u8 {
 
   // The repair overwrites the snapshot in memory, so whatever the report needs of it is read now.
   explained = if options.explain { explanations.explain(heap, examination.layout) } else { Map() }
+  located = places.locate(heap, examination.layout, options.at)
 
   // The copy comes first, so that it's still made if the report is piped to `head`.
   if copy_path is some(path) {
@@ -102,7 +108,7 @@ fn examine_snapshot(snapshot: Path, options: ExamineOptions) -> u8 {
     save_copy(path, heap) catch io.Error(e) { fail Failure.write_failed("{e}") }
   }
 
-  io.with_stdout(add => report.write(examination, options.map, explained, add)) catch e {
+  io.with_stdout(add => report.write(examination, options.map, explained, located, add)) catch e {
     fail Failure.write_failed("the report is incomplete: {e}")
   }
 

@@ -5,7 +5,7 @@ import server/scenarios {
 }
 import ./blocks { Block }
 import ./header
-import ./sketch { add_stale, heap_of, smash_head }
+import ./sketch { add_stale, cell, heap_of, smash_foot, smash_head }
 
 fn with_tool(scene: fn()) { scenarios.run(main, autostart: false, scene) }
 
@@ -475,9 +475,11 @@ test "--explain shows each doubtful span's pieces and scars, from before the rep
               likely culprit: a write past the end of the block at 0x0000e440 (112 bytes), or a write before the start of the block at 0x0000e4b0 (112 bytes)
 
       5 findings
+      0x0000e450 is in 0x0000e440..0x0000e4b0  doubtful (used, by its head)
+      0x0000012c is in 0x00000100..0x00000140  used
 
       """
-    expect run_command("examine crash.heap --explain --repair fixed.heap")
+    expect run_command("examine crash.heap --explain --repair fixed.heap --at 0xe450 --at 300")
       == CommandResult { exit_code: 1, stdout }
 
     on_the_copy = """
@@ -493,9 +495,13 @@ test "--explain shows each doubtful span's pieces and scars, from before the rep
       total            203          65,536
 
       no findings
+      0x0000e450 is in 0x0000e440..0x0000e520  fenced
+      0x00000000 is in 0x00000000..0x00000100  header
+      0x00010000 is past the end
 
       """
-    expect run_command("examine fixed.heap --explain") == CommandResult { stdout: on_the_copy }
+    expect run_command("examine fixed.heap --explain --at 0xe450 --at 0 --at 65536")
+      == CommandResult { stdout: on_the_copy }
   })
 }
 
@@ -557,9 +563,11 @@ test "--explain tells apart several writes in one span, and escapes what they wr
               likely culprit: a write past the end of the block at 0x00000750 (112 bytes), or a write before the start of the block at 0x000007c0 (64 bytes)
 
       2 findings
+      0x00000498 is in 0x00000490..0x000004b0  doubtful (used, by both tags)
 
       """
-    expect run_command("examine row.heap --explain") == CommandResult { exit_code: 1, stdout }
+    expect run_command("examine row.heap --explain --at 0x498")
+      == CommandResult { exit_code: 1, stdout }
   })
 }
 
@@ -591,9 +599,12 @@ test "a long scar takes in unknown bytes, and is quoted in part" with scenarios 
               likely culprit: a write past the end of the block at 0x00000160 (80 bytes), or a write before the start of the block at 0x00000520 (320 bytes)
 
       2 findings
+      0x000001b0 is in 0x000001b0..0x00000520  doubtful (unknown)
+      0x00000548 is in 0x00000520..0x00000660  doubtful (used, by its foot)
 
       """
-    expect run_command("examine long.heap --explain") == CommandResult { exit_code: 1, stdout }
+    expect run_command("examine long.heap --explain --at 0x1b0 --at 0x548")
+      == CommandResult { exit_code: 1, stdout }
   })
 }
 
@@ -633,8 +644,78 @@ test "a foot just before a cut makes no piece" with scenarios {
           0x00000160..0x000004b0  unknown
 
       3 findings
+      0x000004af is in 0x00000160..0x000004b0  doubtful (unknown)
+      0x000004b0 is past the end
 
       """
-    expect run_command("examine cut.heap --explain --map") == CommandResult { exit_code: 1, stdout }
+    expect run_command("examine cut.heap --explain --map --at 1199 --at 1200")
+      == CommandResult { exit_code: 1, stdout }
+  })
+}
+
+test "--at answers in the order given, and needs no --explain" with scenarios {
+  with_tool(() => {
+    write_file("cut.heap", cut_heap())
+    stdout = """
+      forward walk: 1 block, then stopped at 0x00000160
+      backward walk: 0 blocks, then stopped at 0x000004b0
+
+                     spans           bytes
+      header             1             256
+      used               1              96
+      free               0               0
+      fenced             0               0
+      doubtful           1             848
+      total              3           1,200
+
+      0x00000008..0x00000010  the header's size, 1328, isn't the snapshot's
+          likely culprit: a snapshot that was cut short or added to, or else a stray write
+      0x00000010..0x00000100  the header has a wrong link for 15 free lists
+          likely culprit: a stray write
+      0x00000160..0x000004b0  the tag at 0x00000160 is written over
+          likely culprit: a stray write
+
+      3 findings
+      0x00000160 is in 0x00000160..0x000004b0  doubtful (unknown)
+      0x0000015f is in 0x00000100..0x00000160  used
+      0x00000160 is in 0x00000160..0x000004b0  doubtful (unknown)
+      0x7fffffffffff is past the end
+
+      """
+    expect run_command("examine cut.heap --at 0x160 --at 0x15f --at 0x160 --at 0x7FFFFFFFFFFF")
+      == CommandResult { exit_code: 1, stdout }
+  })
+}
+
+test "--at refuses anything but an offset, and nothing is written" with scenarios {
+  with_tool(() => {
+    write_file("cut.heap", cut_heap())
+    for word in [
+      "0x12g", "", "0x", "0X10", "ff", "-1", "-0", "+1", "0x-1", "0x0x1", "1_0", "1.0", "4K",
+      "9223372036854775808", "0x8000000000000000",
+    ] {
+      expect run_command("examine cut.heap --at 1 --at={word} --repair no.heap")
+        == refusal(2, "--at must be decimal, or hex after 0x, from 0 to 2^63 - 1 (see --help)")
+    }
+
+    expect read_file_bytes("no.heap") is none
+  })
+}
+
+test "--explain and --at don't change the copy, and --repair doesn't change them" with scenarios {
+  with_tool(() => {
+    // The fence's tags take the place of both scars, and the copy is longer than the snapshot.
+    var heap = copy heap_of("uuuuuu")[..cell(5) + 9]
+    smash_head(edit heap, 0)
+    smash_foot(edit heap, 1)
+    write_file("a", heap)
+    command = "examine a --explain --at 256 --at {heap.size}"
+    result = run_command("{command} --repair b")
+    expect result == run_command(command)
+
+    // The first A of each eight happens to match the tag.
+    expect result.stdout.count("\"AAAAAAA\"") == 2
+    expect result.exit_code == run_command("examine a --repair c").exit_code
+    expect contents("b") == contents("c")
   })
 }

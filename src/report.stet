@@ -6,6 +6,7 @@ import ./explanations { Explanation }
 import ./findings { Finding, address }
 import ./layout { Kind, Layout }
 import ./pieces { Piece }
+import ./places { Place }
 import ./scars { Scar }
 
 const kinds: List<Kind> = [:header, :sound(:used), :sound(:free), :sound(:fenced), :doubtful]
@@ -32,6 +33,7 @@ pub fn write<E>(
   examination: Examination,
   has_map: Bool,
   explained: Map<Size, Explanation>,
+  located: [Place],
   add: fn([u8]) fails E,
 ) {
   Examination { layout, forward, backward, findings: found } = examination
@@ -56,6 +58,7 @@ pub fn write<E>(
   }
 
   add(if found.is_empty() { "no findings\n" } else { "\n{found.size.with_noun("finding")}\n" })
+  for place in located { add(place_line(place)) }
 }
 
 fn range(start: Size, end: Size) -> Text { "{address(start)}..{address(end)}" }
@@ -131,4 +134,14 @@ fn escaped(bytes: [u8]) -> Text {
   }
 
   text
+}
+
+fn place_line(place: Place) -> Text {
+  position: Text = match place.holder {
+    :span(span) => "in {range(span.start, span.end)}  {name_of(span.kind)}"
+    :piece(piece) => "in {range(piece.start(), piece.end())}  doubtful ({describe(piece)})"
+    :past_the_end => "past the end"
+  }
+
+  "{address(place.offset)} is {position}\n"
 }

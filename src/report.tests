@@ -7,7 +7,7 @@ import ./sample
 
 fn report_on(heap: [u8]) -> List<Text> {
   var text = List<u8>()
-  write(examine(heap), true, Map(), piece => text.extend(piece))
+  write(examine(heap), true, Map(), [], piece => text.extend(piece))
   (text.utf8() else panic("the report isn't text")).lines().map(line => "{line}")
 }
 

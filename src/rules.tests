@@ -8,6 +8,7 @@ import ./examiner { examine }
 import ./header { Side }
 import ./layout { Layout, Span }
 import ./pieces { Piece }
+import ./places { Offset }
 import ./plain { PlainBlock, PlainPiece, PlainScar, overlaps }
 import ./repair { repair }
 import ./sample { Sample }
@@ -378,6 +379,28 @@ fn tangled_heap(edit rng: Rng) -> List<u8> {
   for _ in 0..rng.below(3) { heap.store_le64(nodes[rng.between(1, 7)], 0) }
   if rng.below(4) == 0 { heap.truncate(nodes[rng.between(4, 7)] + 8 * rng.below(5)) }
   heap
+}
+
+test "each offset is placed in its span, or else in its piece" (seed: Int) {
+  var rng = random.new(seed)
+  heap = littered_heap(edit rng)
+  layout = examine(heap, 1).layout
+
+  var expected = List<places.Holder>()
+  for span in List.filled_by(layout.span_count(), i => layout.span(i)) {
+    if span.kind is not :doubtful {
+      expected.grow_to(span.end, :span(span))
+      continue
+    }
+
+    for piece in pieces.split(heap, span) { expected.grow_to(piece.end(), :piece(piece)) }
+  }
+
+  expected.grow_by(16, :past_the_end)
+  var offsets = List.filled_by(expected.size, value => Offset { value })
+  rng.shuffle(edit offsets)
+  expect places.locate(heap, layout, offsets)
+    == offsets.map(offset => places.Place { offset: offset.value, holder: expected[offset.value] })
 }
 
 // A forged heap is still mostly whole. These have lone tags all over, and most blocks lose one tag
