@@ -79,6 +79,22 @@ fn examine_snapshot(snapshot: Path, options: ExamineOptions) -> u8 {
       and every i in 1..found.layout.span_count() { is_kept(found.layout.span(i), bytes, saved) }
   }
 
+  // The report is on that examination. Its pieces, scars and places are those of the snapshot as it
+  // was read, and not as it was repaired.
+  claim before report.write(reported, _, explanations_shown, places_shown, _) {
+    last io.read(_, _) returned bytes
+      and last examiner.examine(examined, min_length) returned found
+      and examined == bytes
+      and min_length == options.min_chain
+      and reported.layout == found.layout
+      and places.are_true(places_shown, options.at, bytes, found.layout)
+      and if options.explain {
+        explanations.are_true(explanations_shown, bytes, found.layout)
+      } else {
+        explanations_shown.is_empty()
+      }
+  }
+
   // A private copy is made if it's asked for. Nothing else is written, and never over the snapshot.
   claim if succeeds and options.repair is not none { io.save_private returned _ }
   claim before io.save_private(path, _) { io.is_same_file(snapshot, path) returned false }

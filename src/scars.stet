@@ -16,6 +16,13 @@ const edge_size = 2
 // The quote is a copy of the first bytes, since a repair may overwrite them before the report.
 pub data Scar { start: Size, end: Size, quote: List<u8>, suspects: List<Problem> }
 
+// Whether the scar lies between `start` and `end`, and quotes its first 32 bytes from this heap.
+pub spec fn Scar.is_quoted_from(self, heap: [u8], start: Int, end: Int) -> Bool {
+  start <= @start < @end <= end
+    and @end <= heap.size
+    and @quote == heap[@start..min(@end, @start + 32)]
+}
+
 // The bytes from `start` to `end` are unknown, if there are any. There's no block at a span's edge.
 data Seam { before: Block?, start: Size, end: Size, after: Block? }
 
@@ -23,9 +30,21 @@ data Seam { before: Block?, start: Size, end: Size, after: Block? }
 data BrokenTag { start: Size, end: Size, flipped_bit: Problem? }
 
 // Returns the scars among a span's pieces, in address order.
-pub fn find(heap: [u8], span: Span, pieces: [Piece]) -> List<Scar> {
+pub fn find(heap: [u8], span: Span, split: [Piece]) -> List<Scar> {
+  require span.start < span.end <= heap.size <= blocks.max_heap_size
+  proved require pieces.fill(split, span.start, span.end)
+  claim never panics
+  claim terminates
+  claim every scar in result { scar.is_quoted_from(heap, span.start, span.end) }
+
   var found = List<Scar>(), before: Block? = none
-  for piece in pieces {
+  for i, piece in split {
+    invariant if before is some(block) {
+      span.start <= block.start and i > 0 and block.end <= split[i - 1].end()
+    }
+
+    invariant every scar in found { scar.is_quoted_from(heap, span.start, span.end) }
+
     :known(block, _) = piece else continue
     seam = Seam { before, start: before?.end else span.start, end: block.start, after: block }
     if scar_at(heap, seam) is some(scar) { found.push(scar) }
@@ -38,6 +57,14 @@ pub fn find(heap: [u8], span: Span, pieces: [Piece]) -> List<Scar> {
 }
 
 fn scar_at(heap: [u8], seam: Seam) -> Scar? {
+  proved require seam.start <= seam.end <= heap.size <= blocks.max_heap_size
+  proved require if seam.before is some(block) { block.end == seam.start }
+  proved require if seam.after is some(block) { block.start == seam.end and block.end <= heap.size }
+  claim never panics
+  claim if result is some(scar) {
+    scar.is_quoted_from(heap, seam.before?.start else seam.start, seam.after?.end else seam.end)
+  }
+
   (foot, head) = (broken_foot(heap, seam.before), broken_head(heap, seam.after))
   (first, last) = (try (foot else head), try (head else foot))
   has_unknown = seam.start < seam.end
@@ -80,6 +107,10 @@ fn broken_head(heap: [u8], piece: Block?) -> BrokenTag? {
 
 // Compares the word at `at` with the block's tag, and returns none if they're the same.
 fn compare(heap: [u8], at: Size, block: Block) -> BrokenTag? {
+  require at + tag_size <= heap.size
+  claim never panics
+  claim if result is some(tag) { at <= tag.start < tag.end <= at + tag_size }
+
   wrong_bits = (heap.load_le64(at) ^ block.tag()).le_bytes()
   BrokenTag {
     start: at + try wrong_bits.find_where(byte => byte != 0),
