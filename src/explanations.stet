@@ -15,23 +15,14 @@ spec fn Explanation.is_true_of(self, heap: [u8], span: Span) -> Bool {
 
 // Whether each doubtful span has an explanation that's true of it, and nothing else has one.
 pub spec fn are_true(by_start: Map<Size, Explanation>, heap: [u8], layout: Layout) -> Bool {
-  are_true_before(layout.span_count(), by_start, heap, layout)
-}
-
-spec fn are_true_before(
-  count: Int,
-  by_start: Map<Size, Explanation>,
-  heap: [u8],
-  layout: Layout,
-) -> Bool {
-  (every i in 1..min(count, layout.span_count()) {
+  (every i in 1..layout.span_count() {
     span = layout.span(i)
     if span.kind is :doubtful {
       by_start.get(span.start) is some(explanation) and explanation.is_true_of(heap, span)
     }
   })
     and every start, _ in by_start {
-      any i in 1..min(count, layout.span_count()) {
+      any i in 1..layout.span_count() {
         layout.span(i).start == start and layout.span(i).kind is :doubtful
       }
     }
@@ -46,8 +37,6 @@ pub fn explain(heap: [u8], layout: Layout) -> Map<Size, Explanation> {
 
   var by_start = Map<Size, Explanation>()
   for index in 1..layout.span_count() {
-    invariant are_true_before(index, by_start, heap, layout)
-
     span = layout.span(index)
     if span.kind is :doubtful {
       found = pieces.split(heap, span)

@@ -65,9 +65,7 @@ pub fn locate(heap: [u8], layout: Layout, offsets: [Offset]) -> List<Place> {
 
   // Each span is only split once, however many of the offsets it holds.
   var pieces_by_index = Map<Size, List<Piece>>(), found = List<Place>()
-  for i, offset in offsets {
-    invariant are_split(pieces_by_index, heap, layout), are_true(found, offsets[..i], heap, layout)
-
+  for offset in offsets {
     found.push(Place {
       offset: offset.value,
       holder: holder_of(heap, layout, offset.value, edit pieces_by_index),

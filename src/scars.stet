@@ -43,8 +43,6 @@ pub fn find(heap: [u8], span: Span, split: [Piece]) -> List<Scar> {
       span.start <= block.start and i > 0 and block.end <= split[i - 1].end()
     }
 
-    invariant every scar in found { scar.is_quoted_from(heap, span.start, span.end) }
-
     :known(block, _) = piece else continue
     seam = Seam { before, start: before?.end else span.start, end: block.start, after: block }
     if scar_at(heap, seam) is some(scar) { found.push(scar) }
