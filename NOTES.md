@@ -28,7 +28,7 @@ None.
 - One unreturned link that leaps over two or more free blocks puts only its own block in doubt.
 - A doubtful span has one finding, which names only the first damage in it. `--explain` adds the
   span's pieces and scars, and then the finding only keeps its own culprit if there's no scar.
-- A valid tag whose block doesn't fit ends that run of pieces, even if another tag's block would fit.
+- A valid tag whose block doesn't fit ends a run of pieces, even if another tag's block would fit.
 - From a span's end, a lost foot is made up for by the largest block that lies in what's left. A
   head inside one of the earlier pieces doesn't count.
 - A valid tag isn't broken even if it describes another block than its piece, so it leaves no scar.

@@ -409,6 +409,29 @@ test "the README's example" with scenarios {
       """
     expect run_command("examine crash.heap --repair fixed.heap").stdout.ends_with(findings)
     expect run_command("examine fixed.heap").exit_code == 0
+
+    explained = """
+      0x000064f0..0x00006520  two tags agree but for bit 4 of the byte at 0x000064f4
+          0x000064f0..0x00006520  used, by its foot
+          scar 0x000064f4..0x000064f5  "\\x10"
+              likely culprit: a flipped bit
+      0x000086b0..0x000087d0  the foot at 0x00008738 is written over, but not its head
+          0x000086b0..0x00008740  used, by its head
+          0x00008740..0x000087d0  used, by its foot
+          scar 0x00008738..0x00008748  "OOOOOOOOOOOOOOOO"
+              likely culprit: a write past the end of the block at 0x000086b0 (144 bytes), or a write before the start of the block at 0x00008740 (144 bytes)
+      0x0000abb0..0x0000af30  the next link is 0x4f4f4f4f4f4f4f4f, where the tags call for 0x00000050
+          likely culprit: a write to this block after it was freed
+          0x0000abb0..0x0000af30  free, by both tags
+
+      3 findings
+      0x00008750 is in 0x00008740..0x000087d0  doubtful (used, by its foot)
+      0x0000012c is in 0x00000100..0x00000140  used
+      0x00010000 is past the end
+
+      """
+    expect run_command("examine crash.heap --explain --at 0x8750 --at 300 --at 65536").stdout
+      .ends_with(explained)
   })
 }
 
