@@ -1,7 +1,11 @@
 # Notes
 
 ## Open questions
-None.
+- `--report` is meant to replace any file of its name, but rule 4 says that the snapshot is never
+  written to, and a pipe hides which file it came from. So with a piped snapshot, the report only
+  replaces an earlier report or an empty file. Is that enough for your reruns?
+- If `--report` and `--repair` name the same file, the copy stays, there's no report, and the exit
+  code is 3. Would you rather have it refused before the copy is made?
 
 ## Rules that must always hold
 1. An undamaged heap gives no findings and an identical copy, whatever its blocks hold.
@@ -14,12 +18,14 @@ None.
 7. No byte is offered as free while a valid tag, in a span that the chains leave doubtful, says that
    it's used. The time stays near-linear, however many such tags overlap.
 8. Only I can read the repaired copy, even while it's being written.
-9. My snapshot is never replaced by its copy, even when I pipe it in.
+9. My snapshot is never replaced by its copy or its report, even when I pipe it in.
 10. Each byte of a doubtful span is in exactly one piece, and each piece that isn't unknown has a
     valid tag that describes it.
 11. `--explain` and `--at` never change the spans, the exit code or the copy, and the time stays
     near-linear.
 12. A scar quotes only my snapshot's bytes, even with `--repair`, and never a sound block's.
+13. The file of `--report` holds exactly the report that would have been printed.
+14. Only I can read that file, even while it's being written.
 
 ## Other rules
 - A block with one good tag is fenced off, with its contents kept. It's never mended.
@@ -54,12 +60,19 @@ None.
 - A fenced block from an earlier repair isn't a finding, and nor are two free blocks side by side.
 - The copy is written before the report, whole or not at all, and replaces any file of its name,
   unless that's the snapshot or the snapshot is piped.
-- With a piped snapshot, the copy's name is checked before the pipe is read, and again after it, so
-  a file that `tee` makes on the way is safe too.
-- The copy belongs to whoever ran `examine`, even if it replaces a file that was read-only or
-  someone else's. A sample gets the usual mode for a new file, or keeps that of the one it replaces.
-- The copy can go to a device, or to a pipe by /dev/stdout or /dev/stderr. A file that output is
-  redirected to is refused with exit code 3, and so is any /dev/fd/N.
+- With a piped snapshot, the names of the copy and the report are checked before the pipe is read,
+  and again after it, so a file that `tee` makes on the way is safe too.
+- A report that could replace the snapshot is refused with exit code 2. If that only shows once the
+  pipe has been read, the copy is still made.
+- An earlier report is a file that begins with `forward walk: `. If the piped snapshot begins that
+  way too, the file may be its source, and isn't replaced.
+- A report's name that can't be looked up, such as a loop of links, gives 3 once the copy is made.
+- The copy and the report's file belong to whoever ran `examine`, even if they replace a file that
+  was read-only or someone else's. A sample gets the usual mode for a new file, or keeps that of the
+  one it replaces.
+- The copy and the report can go to a device, or to a pipe by /dev/stdout or /dev/stderr, even the
+  same one. A file that output is redirected to is refused with exit code 3, and so are a named pipe
+  and any /dev/fd/N.
 - A fence's foot takes the place of the last bytes before a cut, even if they were live data.
 - `sample` lists all the damage that it did, even where later damage undid it or cut it off.
-- A heap that doesn't fit in memory ends the run with exit code 102.
+- A heap, or a report for `--report`, that doesn't fit in memory ends the run with exit code 102.
