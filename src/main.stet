@@ -23,6 +23,7 @@ type Command =
 
 data ExamineOptions {
   repair: cli.File?,  // write a repaired copy to this file
+  report: cli.File?,  // write the report to this file, and don't print it
   map: Bool,          // list every block and span
   explain: Bool,      // show the pieces and scars of each doubtful span
   at: List<Offset>,   // say what holds this offset, in decimal or 0x hex
@@ -43,7 +44,10 @@ type Times = Int where it >= 1
 Command is cli.Cli
 
 ExamineOptions is cli.Cli {
-  repair as "-r --repair FILE", at as "--at OFFSET", min_chain as "--min-chain N"
+  repair as "-r --repair FILE",
+  report as "--report FILE",
+  at as "--at OFFSET",
+  min_chain as "--min-chain N"
 }
 
 SampleOptions is cli.Cli {
@@ -124,8 +128,17 @@ fn examine_snapshot(snapshot: Path, options: ExamineOptions) -> u8 {
     save_copy(path, heap) catch io.Error(e) { fail Failure.write_failed("{e}") }
   }
 
-  io.with_stdout(add => report.write(examination, options.map, explained, located, add)) catch e {
-    fail Failure.write_failed("the report is incomplete: {e}")
+  if options.report?.path() is some(path) {
+    // A private file can only be saved in one piece, so the report takes the heap's place in
+    // memory.
+    heap = []
+    var text = List<u8>()
+    report.write(examination, options.map, explained, located, piece => text.extend(piece))
+    save_report(path, text) catch io.Error(e) { fail Failure.write_failed("{e}") }
+  } else {
+    io.with_stdout(add => report.write(examination, options.map, explained, located, add)) catch e {
+      fail Failure.write_failed("the report is incomplete: {e}")
+    }
   }
 
   if examination.findings.is_empty() { 0 } else { 1 }
@@ -153,17 +166,33 @@ fn refuse_existing_file(path: Path) {
   }
 }
 
-// Saves the copy with mode 0600.
 fn save_copy(path: Path, heap: [u8]) {
-  // A standard stream is written in place, so a file that it's redirected to would keep its mode.
-  if is_regular_file(path)
-      and (io.is_same_file(path, "/dev/stdout") or io.is_same_file(path, "/dev/stderr")) {
+  if is_redirected_output(path) {
     fail Failure.write_failed("the copy can't be kept private in redirected output: name a file")
   }
 
+  save_for_owner(path, heap)
+}
+
+fn save_report(path: Path, text: [u8]) {
+  if is_redirected_output(path) {
+    fail Failure.write_failed("{path}: the report can't be kept private in redirected output")
+  }
+
+  save_for_owner(path, text)
+}
+
+// A standard stream is written in place, so a file that it's redirected to would keep its mode.
+fn is_redirected_output(path: Path) -> Bool {
+  is_regular_file(path)
+    and (io.is_same_file(path, "/dev/stdout") or io.is_same_file(path, "/dev/stderr"))
+}
+
+// Saves a file with mode 0600.
+fn save_for_owner(path: Path, bytes: [u8]) {
   // The user's umask could take away some of the owner's access too.
   _ = unix.ProcessControl.umask(0o077)
-  io.save_private(path, heap)
+  io.save_private(path, bytes)
 }
 
 fn is_regular_file(path: Path) -> Bool { io.stat(path)?.kind == :file }

@@ -742,3 +742,126 @@ test "--explain and --at don't change the copy, and --repair doesn't change them
     expect contents("b") == contents("c")
   })
 }
+
+const three_kinds = "--seed 5 -d overrun -d underrun -d write-after-free"
+
+test "--report sends the whole report to a file, and none of it to standard output" with scenarios {
+  with_tool(() => {
+    expect run_command("sample -o crash.heap {three_kinds}").stdout.lines() == [
+      "made 398 blocks in 65,536 bytes",
+      "overrun at 0x0000e430",
+      "underrun at 0x00004d30",
+      "write-after-free at 0x00001720",
+    ]
+    command = "examine crash.heap --explain --map --at 300"
+    expect run_command("{command} --report crash.txt") == CommandResult { exit_code: 1 }
+    expect contents("crash.txt") == run_command(command).stdout.bytes
+
+    stdout = """
+      forward walk: 0 blocks, then stopped at 0x00000100
+      backward walk: 0 blocks, then stopped at 0x000031c0
+
+                     spans           bytes
+      header             1             256
+      used               0               0
+      free               0               0
+      fenced             0               0
+      doubtful           1          12,490
+      total              2          12,746
+
+      0x00000000..0x00000008  the header's signature is wrong
+          likely culprit: a stray write, unless this isn't a heap at all
+      0x00000008..0x00000010  the header's size, 3904937787189387639, isn't the snapshot's
+          likely culprit: a snapshot that was cut short or added to, or else a stray write
+      0x00000010..0x00000100  the header has a wrong link for 15 free lists
+          likely culprit: a stray write
+      0x00000100..0x000031ca  the tag at 0x00000100 is written over
+          likely culprit: a stray write
+
+      4 findings
+
+      """
+    expect run_command("examine crash.txt") == CommandResult { exit_code: 1, stdout }
+  })
+}
+
+test "the copy stays if the report fails, and a run that fails earlier leaves the old report"
+    with scenarios {
+  with_tool(() => {
+    expect run_command("sample -o crash.heap {three_kinds}").exit_code == 0
+    expect run_command("examine crash.heap --report crash.txt") == CommandResult { exit_code: 1 }
+    expect run_command("examine crash.heap --repair fixed.heap --report missing/crash.txt")
+      == refusal(3, "\"missing/crash.txt\": no such file or folder")
+    expect run_command("examine fixed.heap --report crash.txt") == CommandResult {}
+    expect run_command("examine nothing.heap --report crash.txt")
+      == refusal(2, "\"nothing.heap\": no such file or folder")
+    expect run_command("examine crash.heap --repair missing/fixed.heap --report crash.txt")
+      == refusal(3, "\"missing/fixed.heap\": no such file or folder")
+    write_file("short", "hello")
+    for mistake in ["short", "crash.heap --at x", "crash.heap --repair crash.heap"] {
+      expect run_command("examine {mistake} --report crash.txt").exit_code == 2
+    }
+
+    expect contents("crash.txt") == run_command("examine fixed.heap").stdout.bytes
+
+    stdout = """
+      forward walk: 0 blocks, then stopped at 0x00000100
+      backward walk: 0 blocks, then stopped at 0x00000150
+
+                     spans           bytes
+      header             1             256
+      used               0               0
+      free               0               0
+      fenced             0               0
+      doubtful           1              94
+      total              2             350
+
+      0x00000000..0x00000008  the header's signature is wrong
+          likely culprit: a stray write, unless this isn't a heap at all
+      0x00000008..0x00000010  the header's size, 4121673519256592759, isn't the snapshot's
+          likely culprit: a snapshot that was cut short or added to, or else a stray write
+      0x00000010..0x00000100  the header has a wrong link for 15 free lists
+          likely culprit: a stray write
+      0x00000100..0x0000015e  the tag at 0x00000100 is written over
+          likely culprit: a stray write
+
+      4 findings
+
+      """
+    expect run_command("examine crash.txt") == CommandResult { exit_code: 1, stdout }
+  })
+}
+
+test "--report changes neither the report, the exit code nor the copy" with scenarios {
+  harm = each("", five_kinds, "-d truncate")
+  options = each("", "--map", "--explain --at 0xe450 --at 70000 --min-chain 1")
+  with_tool(() => {
+    expect run_command("sample -o a {harm}").exit_code == 0
+    printed = run_command("examine a {options} --repair b")
+    expect run_command("examine a {options} --repair c --report r")
+      == CommandResult { exit_code: printed.exit_code }
+    expect contents("r") == printed.stdout.bytes and contents("c") == contents("b")
+  })
+}
+
+test "only its owner can read the report, whether it's new or replaces a file" with scenarios {
+  with_tool(() => {
+    write_file("a", heap_of("fu"))
+    write_file("old", "text")
+    expect mode_of("old") == 0o644
+    for name in ["new", "old"] {
+      expect run_command("examine a --report {name}").exit_code == 0
+    }
+
+    expect [mode_of("new"), mode_of("old")] == [0o600, 0o600]
+  })
+}
+
+test "whatever fails, the report is whole or its file is as it was" with scenarios {
+  name = each("new", "old")
+  with_tool(() => {
+    write_file("a", heap_of("fu-u"))
+    write_file("old", "text")
+    check_all_or_nothing("examine a --report {name}")
+  })
+}

@@ -137,6 +137,37 @@ done
 cmp -n 65536 good.heap piped
 expect_exit 0 "$PROGRAM" examine good.heap --repair /dev/null
 
+# The report's file is private in the same way.
+"$PROGRAM" examine good.heap > good.txt
+for mask in 000 022 277; do
+  rm new.heap
+  chmod 666 old.heap target.heap
+  for name in new.heap old.heap linked.heap; do
+    (umask $mask && expect_exit 0 "$PROGRAM" examine good.heap --report $name)
+    expect_mode $name 600
+    cmp good.txt $name
+  done
+done
+
+for name in /dev/stdout /dev/stderr /dev/fd/3 /dev/full; do
+  expect_exit 3 "$PROGRAM" examine good.heap --report $name 3> third
+  expect_text err $name
+  if grep -l 'forward walk' out err third; then exit 1; fi
+done
+
+# The report can go down a pipe or to a device too, even the copy's.
+"$PROGRAM" examine good.heap --report /dev/stdout | cmp - good.txt
+"$PROGRAM" examine good.heap --report /dev/stderr 2>&1 > out | cmp - good.txt
+cmp out /dev/null
+"$PROGRAM" examine good.heap --repair /dev/stdout --report /dev/stdout | cmp - piped
+expect_exit 0 "$PROGRAM" examine good.heap --repair /dev/null --report /dev/null
+cmp out /dev/null
+
+# With the report out of the way, the pipe holds just the copy.
+"$PROGRAM" examine crash.heap --explain --repair /dev/stdout --report crash.txt | gzip > fixed.gz
+zcat fixed.gz | cmp - fixed.heap
+"$PROGRAM" examine crash.heap --explain | cmp - crash.txt
+
 # A sample keeps the mode of the file that it replaces.
 chmod 664 old.heap
 expect_exit 0 "$PROGRAM" sample -o old.heap
