@@ -113,6 +113,14 @@ fn examine_snapshot(snapshot: Path, options: ExamineOptions) -> u8 {
   }
 
   copy_path = options.repair?.path()
+  report_path = options.report?.path()
+
+  // We look before a pipe is drained, and again before the report is saved. A name that can't be
+  // looked up only fails then, so that the copy is still made.
+  if report_path is some(path) {
+    spare_snapshot(snapshot, path) catch io.Error(_) {}
+  }
+
   var heap = read_snapshot(snapshot, copy_path) catch io.Error(e) { fail Failure.bad_input("{e}") }
   examination = examiner.examine(heap, options.min_chain) catch e {
     fail Failure.bad_input("this isn't a heap snapshot: {e.reason}")
@@ -121,6 +129,7 @@ fn examine_snapshot(snapshot: Path, options: ExamineOptions) -> u8 {
   // The repair overwrites the snapshot in memory, so whatever the report needs of it is read now.
   explained = if options.explain { explanations.explain(heap, examination.layout) } else { Map() }
   located = places.locate(heap, examination.layout, options.at)
+  is_snapshot_a_report = heap.starts_with(report.opening)
 
   // The copy comes first, so that it's still made if the report is piped to `head`.
   if copy_path is some(path) {
@@ -128,13 +137,18 @@ fn examine_snapshot(snapshot: Path, options: ExamineOptions) -> u8 {
     save_copy(path, heap) catch io.Error(e) { fail Failure.write_failed("{e}") }
   }
 
-  if options.report?.path() is some(path) {
-    // A private file can only be saved in one piece, so the report takes the heap's place in
-    // memory.
+  if report_path is some(path) {
+    // A private file is saved in one piece, so the report takes the heap's place in memory.
     heap = []
     var text = List<u8>()
     report.write(examination, options.map, explained, located, piece => text.extend(piece))
-    save_report(path, text) catch io.Error(e) { fail Failure.write_failed("{e}") }
+    {
+      spare_copy(copy_path, path)
+      spare_snapshot(snapshot, path, is_snapshot_a_report)
+      save_report(path, text)
+    } catch io.Error(e) {
+      fail Failure.write_failed("{e}")
+    }
   } else {
     io.with_stdout(add => report.write(examination, options.map, explained, located, add)) catch e {
       fail Failure.write_failed("the report is incomplete: {e}")
@@ -153,16 +167,40 @@ fn read_snapshot(snapshot: Path, copy_path: Path?) -> List<u8> {
 
   // A pipe can only be read once, so we look before we drain it. We look again afterward, since its
   // writer may have made the file meanwhile, as `tee` does.
-  is_piped = io.stat(snapshot) is some(stat) and stat.kind is not :file
-  if is_piped { refuse_existing_file(path) }
+  was_piped = is_piped(snapshot)
+  if was_piped { refuse_existing_file(path) }
   heap = io.read(snapshot)
-  if is_piped { refuse_existing_file(path) }
+  if was_piped { refuse_existing_file(path) }
   heap
 }
 
 fn refuse_existing_file(path: Path) {
   if is_regular_file(path) {
     fail Failure.bad_input("the copy of a piped snapshot can't replace a file that exists")
+  }
+}
+
+// Fails if a report at this path could replace the snapshot.
+fn spare_snapshot(snapshot: Path, path: Path, is_snapshot_a_report: Bool = false) {
+  if io.is_same_file(snapshot, path) {
+    fail Failure.bad_input("{path}: the report can't replace the snapshot")
+  }
+
+  // A pipe hides its source, which may even be compressed. So only an empty file is sure not to be
+  // it, or an earlier report if that isn't what came down the pipe.
+  if is_piped(snapshot) and io.stat(path) is some(stat) and stat.kind is :file and stat.size > 0 {
+    if is_snapshot_a_report or not holds_report(path) {
+      fail Failure.bad_input("{path}: the report can't replace what may be the piped snapshot")
+    }
+  }
+}
+
+fn holds_report(path: Path) -> Bool { io.read(path).starts_with(report.opening) }
+
+// Fails if a report at this path would replace the copy, which has to have been saved by now.
+fn spare_copy(copy_path: Path?, path: Path) {
+  if copy_path is some(saved) and is_regular_file(path) and io.is_same_file(saved, path) {
+    fail Failure.write_failed("{path}: the report can't replace the repaired copy")
   }
 }
 
@@ -194,6 +232,8 @@ fn save_for_owner(path: Path, bytes: [u8]) {
   _ = unix.ProcessControl.umask(0o077)
   io.save_private(path, bytes)
 }
+
+fn is_piped(snapshot: Path) -> Bool { io.stat(snapshot) is some(stat) and stat.kind is not :file }
 
 fn is_regular_file(path: Path) -> Bool { io.stat(path)?.kind == :file }
 

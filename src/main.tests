@@ -865,3 +865,24 @@ test "whatever fails, the report is whole or its file is as it was" with scenari
     check_all_or_nothing("examine a --report {name}")
   })
 }
+
+test "--report won't replace the snapshot, and then nothing is written" with scenarios {
+  with_tool(() => {
+    write_file("a", heap_of("fu"))
+    expect run_command("examine a --repair b --report ./a")
+      == refusal(2, "./a: the report can't replace the snapshot")
+    expect contents("a") == heap_of("fu") and read_file_bytes("b") is none
+  })
+}
+
+test "--report won't replace the copy, whether that's new or not" with scenarios {
+  with_tool(() => {
+    write_file("a", heap_of("fu"))
+    write_file("old", "text")
+    for name in ["new", "old"] {
+      expect run_command("examine a --repair {name} --report ./{name}")
+        == refusal(3, "./{name}: the report can't replace the repaired copy")
+      expect contents(name) == heap_of("fu")
+    }
+  })
+}

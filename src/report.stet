@@ -9,6 +9,9 @@ import ./pieces { Piece }
 import ./places { Place }
 import ./scars { Scar }
 
+// Every report begins with this.
+pub const opening = "forward walk: "
+
 const kinds: List<Kind> = [:header, :sound(:used), :sound(:free), :sound(:fenced), :doubtful]
 
 // Returns the kind's position in `kinds`.

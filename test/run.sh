@@ -168,6 +168,55 @@ cmp out /dev/null
 zcat fixed.gz | cmp - fixed.heap
 "$PROGRAM" examine crash.heap --explain | cmp - crash.txt
 
+# The report can't replace the snapshot under any name.
+for name in a.heap soft.heap hard.heap /dev/stdin; do
+  expect_exit 2 "$PROGRAM" examine a.heap --report $name < a.heap
+  expect_text err "$name: the report can't replace the snapshot"
+  cmp before.heap a.heap
+done
+
+# Nor can it replace a file that may have been piped in, compressed or not.
+expect_spared() {
+  file=$1
+  shift
+  expect_exit 2 "$@" --report "$file"
+  expect_text err "$file: the report can't replace what may be the piped snapshot"
+}
+
+examine_from() { $1 | "$PROGRAM" examine /dev/stdin "$2" "$3"; }
+
+gzip < a.heap > a.gz
+cp report own.txt
+expect_spared a.heap examine_piped
+expect_spared a.gz examine_from 'zcat a.gz'
+expect_spared own.txt examine_from 'cat own.txt'
+expect_spared a.heap timeout 20 "$PROGRAM" examine fifo
+timeout 20 sh -c 'tee later.heap < a.heap > fifo' &
+expect_spared later.heap "$PROGRAM" examine fifo
+wait
+cmp before.heap a.heap
+cmp before.heap later.heap
+zcat a.gz | cmp - before.heap
+cmp report own.txt
+
+# A piped snapshot's report can still go to a new file, an empty one or an earlier report.
+touch empty.txt
+for name in fresh.txt empty.txt crash.txt; do
+  expect_exit 1 examine_piped --report $name
+  cmp report $name
+done
+expect_exit 1 examine_piped --report /dev/null
+
+# The copy stays if the report's name is bad, or only leads to the copy once that's made.
+ln -s loop loop
+ln -s kept.heap to-copy
+for name in loop to-copy good.heap/x . fifo "$(printf %0300d 0)"; do
+  rm -f kept.heap
+  expect_exit 3 "$PROGRAM" examine crash.heap --repair kept.heap --report "$name"
+  expect_text err "$name"
+  cmp fixed.heap kept.heap
+done
+
 # A sample keeps the mode of the file that it replaces.
 chmod 664 old.heap
 expect_exit 0 "$PROGRAM" sample -o old.heap
