@@ -63,24 +63,31 @@ fn examine_snapshot(snapshot: Path, options: ExamineOptions) -> u8 {
 
   // The exit code is 0 just if the snapshot is undamaged.
   claim if succeeds {
-    last io.read(_, _) returned bytes and (result == 0) == is_undamaged(bytes)
+    last read_snapshot(_, _) returned bytes
+      and io.read(snapshot, _) returned bytes
+      and (result == 0) == is_undamaged(bytes)
   }
 
-  // The copy is an undamaged heap, and it's identical if the snapshot was one already.
+  // Whatever is saved before the report is worded is the copy. It's an undamaged heap, and it's
+  // identical if the snapshot was one already.
   claim before io.save_private(_, saved) {
-    is_undamaged(saved)
-      and last io.read(_, _) returned bytes
-      and if is_undamaged(bytes) { saved == bytes }
+    if report.write never called {
+      is_undamaged(saved)
+        and last io.read(_, _) returned bytes
+        and if is_undamaged(bytes) { saved == bytes }
+    }
   }
 
   // It follows the examination of that snapshot, with its doubtful spans fenced and off the lists.
   claim before io.save_private(_, saved) {
-    last io.read(_, _) returned bytes
-      and last examiner.examine(examined, _) returned found
-      and examined == bytes
-      and found.layout.is_tagged_in(saved)
-      and found.layout.is_linked_in(saved)
-      and every i in 1..found.layout.span_count() { is_kept(found.layout.span(i), bytes, saved) }
+    if report.write never called {
+      last io.read(_, _) returned bytes
+        and last examiner.examine(examined, _) returned found
+        and examined == bytes
+        and found.layout.is_tagged_in(saved)
+        and found.layout.is_linked_in(saved)
+        and every i in 1..found.layout.span_count() { is_kept(found.layout.span(i), bytes, saved) }
+    }
   }
 
   // The report is on that examination. Its pieces, scars and places are those of the snapshot as it
@@ -99,16 +106,45 @@ fn examine_snapshot(snapshot: Path, options: ExamineOptions) -> u8 {
       }
   }
 
-  // A private copy is made if it's asked for. Nothing else is written, and never over the snapshot.
+  // A private copy is made if it's asked for, and there's no report until it has been.
   claim if succeeds and options.repair is not none { io.save_private returned _ }
+  claim before report.write(_, _, _, _, _) {
+    if options.repair is not none { io.save_private returned _ }
+  }
+
+  // With --report, the report is saved privately in that file, once it's all worded, and not
+  // printed.
+  claim if succeeds { report.write returned _ }
+  claim if succeeds and options.report is not none {
+    after report.write(_, _, _, _, _) returned _ { io.save_private returned _ }
+  }
+
+  claim if options.report is not none { io.with_stdout never called }
+  claim before io.save_private(path, _) {
+    if report.write called {
+      report.write returned _ and options.report is some(file) and identical(path, file.path())
+    }
+  }
+
+  // The report never replaces a copy that's in a regular file.
+  claim before io.save_private(path, _) {
+    if report.write called and options.repair is some(file) {
+      io.is_same_file(file.path(), path) returned false
+        or any io.stat(seen) returned stat { identical(seen, path) and stat?.kind != :file }
+    }
+  }
+
+  // Nothing else is written, and never over the snapshot.
   claim before io.save_private(path, _) { io.is_same_file(snapshot, path) returned false }
   claim never uses files except [io.is_same_file, io.read, io.save_private, io.stat]
 
   // A snapshot that isn't a regular file may have come from any file, so then none is replaced.
+  // Only the report may replace one, if it's empty or an earlier report.
   claim before io.save_private(path, _) {
-    any io.stat(seen) returned stat {
+    (report.write called and holds_report(path) returned true) or any io.stat(seen) returned stat {
       (identical(seen, snapshot) and (stat is none or stat?.kind == :file))
         or (identical(seen, path) and stat?.kind != :file)
+        or (identical(seen, path) and stat?.size == 0 and report.write called)
     }
   }
 
@@ -188,7 +224,7 @@ fn spare_snapshot(snapshot: Path, path: Path, is_snapshot_a_report: Bool = false
 
   // A pipe hides its source, which may even be compressed. So only an empty file is sure not to be
   // it, or an earlier report if that isn't what came down the pipe.
-  if is_piped(snapshot) and io.stat(path) is some(stat) and stat.kind is :file and stat.size > 0 {
+  if is_piped(snapshot) and io.stat(path) is some(stat) and stat.kind is :file and stat.size != 0 {
     if is_snapshot_a_report or not holds_report(path) {
       fail Failure.bad_input("{path}: the report can't replace what may be the piped snapshot")
     }
