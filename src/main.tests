@@ -886,3 +886,56 @@ test "--report won't replace the copy, whether that's new or not" with scenarios
     }
   })
 }
+
+// Each of the two broken heads has the foot of an earlier, smaller block that began there too.
+fn heap_with_stale_feet() -> List<u8> {
+  var heap = heap_with_ends([0x160, 0x1b0, 0x3b0, 0x3d0, 0x430, 0x790, 0x800])
+  heap.store_le64(0x188, Block { start: 0x160, end: 0x190, state: :used }.tag())
+  heap.store_le64(0x448, Block { start: 0x430, end: 0x450, state: :free }.tag())
+  heap[0x164] ^= 1 << 4
+  scribble(edit heap, 0x432, "under!")
+  heap
+}
+
+// Ctrl-C during a save of `fixed` leaves this file.
+const leftover = ".fixed.bcd5c37fb60a29b9.saving~"
+
+fn leftover_refusal(name: Str) -> CommandResult {
+  refusal(2, "{name} was left by an interrupted save, and may be the snapshot")
+}
+
+test "a save that would remove the snapshot is refused, and nothing is saved" with scenarios {
+  with_tool(() => {
+    write_file(leftover, heap_with_stale_feet())
+    for options in [
+      "--repair fixed",
+      "--report fixed",
+      "--repair other --report fixed",
+      "--repair fixed --report other",
+    ] {
+      expect run_command("examine {leftover} {options}") == leftover_refusal(leftover)
+      expect contents(leftover) == heap_with_stale_feet()
+      expect read_file_bytes("fixed") is none and read_file_bytes("other") is none
+    }
+  })
+}
+
+test "a leftover is cleared by a save of its own name, if it isn't the snapshot" with scenarios {
+  option = each("--repair", "--report")
+  with_tool(() => {
+    for name in [leftover, "a"] { write_file(name, heap_of("fu")) }
+    expect run_command("examine {leftover} {option} other").exit_code == 0
+    expect contents(leftover) == heap_of("fu")
+    expect run_command("examine a {option} fixed").exit_code == 0
+    expect read_file_bytes(leftover) is none
+  })
+}
+
+test "--report won't remove the copy as a leftover" with scenarios {
+  with_tool(() => {
+    write_file("a", heap_of("fu"))
+    expect run_command("examine a --repair {leftover} --report fixed")
+      == refusal(3, "fixed: the report can't replace the repaired copy")
+    expect contents(leftover) == heap_of("fu")
+  })
+}

@@ -207,6 +207,29 @@ for name in fresh.txt empty.txt crash.txt; do
 done
 expect_exit 1 examine_piped --report /dev/null
 
+# Any file that an interrupted save left may be the source of a piped snapshot, so it isn't cleared.
+leftover='.fixed.bcd5c37fb60a29b9.saving~'
+
+expect_leftover_spared() {
+  expect_exit 2 "$@"
+  expect_text err "$leftover was left by an interrupted save, and may be the snapshot"
+  cmp out /dev/null
+  cmp a.heap $leftover
+  if [ -e fixed ] || [ -e other ]; then exit 1; fi
+}
+
+for options in '--repair fixed' '--report fixed' '--repair other --report fixed'; do
+  cp a.heap $leftover
+  expect_leftover_spared examine_piped $options
+  expect_leftover_spared timeout 20 "$PROGRAM" examine fifo $options
+  expect_leftover_spared "$PROGRAM" examine /dev/stdin $options < $leftover
+
+  rm $leftover
+  timeout 20 sh -c "exec 3> fifo; tee $leftover < a.heap >&3" &
+  expect_leftover_spared "$PROGRAM" examine fifo $options
+  wait
+done
+
 # The copy stays if the report's name is bad, or only leads to the copy once that's made.
 ln -s loop loop
 ln -s kept.heap to-copy
