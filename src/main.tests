@@ -1,7 +1,11 @@
 // These tests run the real main on a simulated machine.
 import file_details
+import io
+import random
+import system
 import server/scenarios {
   CommandResult, check_all_or_nothing, main_host, read_file_bytes, run_command, write_file,
+  set_disk_fault, start_command,
 }
 import ./blocks { Block }
 import ./header
@@ -937,5 +941,75 @@ test "--report won't remove the copy as a leftover" with scenarios {
     expect run_command("examine a --repair {leftover} --report fixed")
       == refusal(3, "fixed: the report can't replace the repaired copy")
     expect contents(leftover) == heap_of("fu")
+  })
+}
+
+fn on_disk<R>(action: fn() -> R fails io.Error) -> R {
+  main_host().run_function(() => action() catch e { panic("{e}") })
+}
+
+// Kills this many saves of one file at once, and returns what they left in its folder. That way,
+// the tests needn't know how the library names its hidden files.
+fn interrupt_saves(folder: Path, name: Str, count: Int) -> List<Text> {
+  set_disk_fault(:slow(1h))
+  runs = List.filled_by(count, _ => start_command("examine a --repair {folder}/{name}"))
+  scenarios.wait(1m)
+  for run in runs { run.signal(:kill) }
+  set_disk_fault(:ok)
+  for run in runs { _ = run.wait_for_exit(2h) }
+  on_disk(() => io.list_names(folder))
+}
+
+type Route = direct | soft_link | hard_link
+
+// Returns a way to name a file on the command line.
+fn reach(path: Path, route: Route, link: Path) -> Text {
+  match route {
+    :direct => return "{path}"
+    :soft_link => on_disk(() => file_details.make_symlink(path, link))
+    :hard_link => on_disk(() => file_details.make_hard_link(path, link))
+  }
+
+  "{link}"
+}
+
+type SaveCount = Int where 1 <= it <= 3
+
+test "no run removes the snapshot, whatever an interrupted save called it" (
+  seed: Int,
+  saves: SaveCount,
+  route: Route,
+  is_output_linked: Bool,
+) with scenarios {
+  var rng = random.new(seed), name = "x"
+  size = [rng.below(8), rng.between(218, 226), 251][rng.below(3)]
+  while name.size < size {
+    name.add(["a", "Z", ".", "-", "é", "É", "€", "😀"][rng.below(8)])
+  }
+
+  option = ["--repair", "--report"][rng.below(2)]
+
+  with_tool(() => {
+    write_file("a", heap_of("fu"))
+    on_disk(() => io.make_folders("out"))
+    left = interrupt_saves("out", name, saves)
+    expect left.size == saves
+
+    // A save passes over a hidden name that another has in use, as it does one that's a folder.
+    hidden = left[rng.below(saves)]
+    for other in left.filter(other => other != hidden) {
+      on_disk(() => io.remove("out/{other}"))
+      if rng.below(4) != 0 { on_disk(() => io.make_folders("out/{other}")) }
+    }
+
+    snapshot = reach(system.any_path("out/{hidden}"), route, "snapshot")
+    output = reach(
+      system.any_path("out/{name}"),
+      if is_output_linked { :soft_link } else { :direct },
+      "output",
+    )
+    before = on_disk(() => io.list("out"))
+    expect run_command("examine {snapshot} {option} {output}") == leftover_refusal("out/{hidden}")
+    expect on_disk(() => io.list("out")) == before
   })
 }
