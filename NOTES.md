@@ -26,6 +26,7 @@
 12. A scar quotes only my snapshot's bytes, even with `--repair`, and never a sound block's.
 13. The file of `--report` holds exactly the report that would have been printed.
 14. Only I can read that file, even while it's being written.
+15. No run removes my snapshot, whatever it's called.
 
 ## Other rules
 - A block with one good tag is fenced off, with its contents kept. It's never mended.
@@ -66,6 +67,11 @@
   pipe has been read, the copy is still made.
 - An earlier report is a file that begins with `forward walk: `. If the piped snapshot begins that
   way too, the file may be its source, and isn't replaced.
+- A hidden file with a number, such as `.fixed.bcd5c37fb60a29b9-2.saving~`, is only removed while
+  the names before it are taken. Other saves can take them at any time, so it's spared like the
+  first, unless more than 64 of them are free.
+- With a piped snapshot, the hidden file of a save that's still running is refused like a leftover.
+- A report whose save would remove the copy as a leftover is refused with exit code 3.
 - A report's name that can't be looked up, such as a loop of links, gives 3 once the copy is made.
 - The copy and the report's file belong to whoever ran `examine`, even if they replace a file that
   was read-only or someone else's. A sample gets the usual mode for a new file, or keeps that of the

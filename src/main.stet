@@ -1,5 +1,6 @@
 // The command line of heapex. Only this module reads or writes files.
 import cli
+import file_details
 import io
 import random
 import settings
@@ -11,10 +12,15 @@ import ./examiner
 import ./explanations
 import ./findings { address }
 import ./format { is_undamaged }
+import ./leftovers
 import ./places { Offset }
 import ./repair { is_kept, repair }
 import ./report
 import ./sample
+
+// A save only gets past a free hidden name if another save of the same file has just taken it. We
+// allow for this many of those.
+const max_rival_saves = 64
 
 // Examines damaged heap snapshots, and salvages the blocks that can still be trusted.
 type Command =
@@ -136,7 +142,10 @@ fn examine_snapshot(snapshot: Path, options: ExamineOptions) -> u8 {
 
   // Nothing else is written, and never over the snapshot.
   claim before io.save_private(path, _) { io.is_same_file(snapshot, path) returned false }
-  claim never uses files except [io.is_same_file, io.read, io.save_private, io.stat]
+  claim never uses files except [find_leftovers, io.is_same_file, io.read, io.save_private, io.stat]
+
+  // Nor is the snapshot cleared away as what an earlier save left.
+  claim before io.save_private(path, _) { spare_leftovers(snapshot, path) returned _ }
 
   // A snapshot that isn't a regular file may have come from any file, so then none is replaced.
   // Only the report may replace one, if it's empty or an earlier report.
@@ -153,11 +162,15 @@ fn examine_snapshot(snapshot: Path, options: ExamineOptions) -> u8 {
 
   // We look before a pipe is drained, and again before the report is saved. A name that can't be
   // looked up only fails then, so that the copy is still made.
+  spare_all_leftovers(snapshot, copy_path, report_path)
   if report_path is some(path) {
     spare_snapshot(snapshot, path) catch io.Error(_) {}
   }
 
   var heap = read_snapshot(snapshot, copy_path) catch io.Error(e) { fail Failure.bad_input("{e}") }
+
+  // A pipe's writer may have made a leftover meanwhile, and the report's has to stop the copy too.
+  spare_all_leftovers(snapshot, copy_path, report_path)
   examination = examiner.examine(heap, options.min_chain) catch e {
     fail Failure.bad_input("this isn't a heap snapshot: {e.reason}")
   }
@@ -170,7 +183,7 @@ fn examine_snapshot(snapshot: Path, options: ExamineOptions) -> u8 {
   // The copy comes first, so that it's still made if the report is piped to `head`.
   if copy_path is some(path) {
     repair(edit heap, examination.layout)
-    save_copy(path, heap) catch io.Error(e) { fail Failure.write_failed("{e}") }
+    save_copy(snapshot, path, heap) catch io.Error(e) { fail Failure.write_failed("{e}") }
   }
 
   if report_path is some(path) {
@@ -181,7 +194,7 @@ fn examine_snapshot(snapshot: Path, options: ExamineOptions) -> u8 {
     {
       spare_copy(copy_path, path)
       spare_snapshot(snapshot, path, is_snapshot_a_report)
-      save_report(path, text)
+      save_report(snapshot, path, text)
     } catch io.Error(e) {
       fail Failure.write_failed("{e}")
     }
@@ -235,25 +248,89 @@ fn holds_report(path: Path) -> Bool { io.read(path).starts_with(report.opening) 
 
 // Fails if a report at this path would replace the copy, which has to have been saved by now.
 fn spare_copy(copy_path: Path?, path: Path) {
-  if copy_path is some(saved) and is_regular_file(path) and io.is_same_file(saved, path) {
+  saved = copy_path else return
+  if (is_regular_file(path) and io.is_same_file(saved, path))
+      or (io.stat(saved) is some(stat)
+        and find_leftovers(path).any(left => left.stat.is_same_file(stat))) {
     fail Failure.write_failed("{path}: the report can't replace the repaired copy")
   }
 }
 
-fn save_copy(path: Path, heap: [u8]) {
+// A file that an interrupted save left, and that a later save of the same name may remove.
+data Leftover { name: Text, stat: io.Stat }
+
+// Fails if either save could remove the snapshot. A name that can't be looked up only fails when
+// it's saved to.
+fn spare_all_leftovers(snapshot: Path, copy_path: Path?, report_path: Path?) {
+  for output in [copy_path, report_path] {
+    if output is some(path) {
+      spare_leftovers(snapshot, path) catch io.Error(_) {}
+    }
+  }
+}
+
+// Fails if a save to this path could remove the snapshot, or a file that it may have been piped
+// from.
+fn spare_leftovers(snapshot: Path, path: Path) {
+  source = io.stat(snapshot) else return
+  for leftover in find_leftovers(path) {
+    if source.kind is not :file or leftover.stat.is_same_file(source) {
+      fail Failure.bad_input(
+        "{leftover.name} was left by an interrupted save, and may be the snapshot"
+      )
+    }
+  }
+}
+
+// Returns the files that a save to this path could remove, apart from the one that it replaces.
+fn find_leftovers(path: Path) -> List<Leftover> {
+  claim never uses files except [files.read]
+
+  if io.stat(path) is some(stat) and stat.kind is not :file { return [] }
+
+  // A save follows a link, unless it's one that's denied here too.
+  target = file_details.resolve_link(path) catch io.Error { reason: :denied, .. } { return [] }
+  name = target.name() else return []
+
+  // The limits don't let us list the folder, but this handle can look up a save's hidden names.
+  folder = match unix.FileInfo.open_parent(target, :read) {
+    :ok(opened) => opened
+    :failed(reason) => fail io.error(path, reason)
+  }
+
+  shown = target.display()
+  folder_name = shown.first_bytes(shown.find_last('/').map(slash => slash + 1) else 0)
+  var found = List<Leftover>(), free_names = 0
+  for number in 1..Int.max_value() {
+    hidden = leftovers.hidden_name(name.bytes, number)
+    match system.Fs.stat_path(folder.entry(hidden)) {
+      :ok(stat) => if stat.kind is :file {
+        found.push(Leftover { name: folder_name + hidden.utf8_lossy(), stat })
+      }
+      :failed(:missing) => free_names += 1
+      :failed(reason) => fail io.error(path, reason)
+    }
+
+    if free_names > max_rival_saves { break }
+  }
+
+  found
+}
+
+fn save_copy(snapshot: Path, path: Path, heap: [u8]) {
   if is_redirected_output(path) {
     fail Failure.write_failed("the copy can't be kept private in redirected output: name a file")
   }
 
-  save_for_owner(path, heap)
+  save_for_owner(snapshot, path, heap)
 }
 
-fn save_report(path: Path, text: [u8]) {
+fn save_report(snapshot: Path, path: Path, text: [u8]) {
   if is_redirected_output(path) {
     fail Failure.write_failed("{path}: the report can't be kept private in redirected output")
   }
 
-  save_for_owner(path, text)
+  save_for_owner(snapshot, path, text)
 }
 
 // A standard stream is written in place, so a file that it's redirected to would keep its mode.
@@ -262,8 +339,10 @@ fn is_redirected_output(path: Path) -> Bool {
     and (io.is_same_file(path, "/dev/stdout") or io.is_same_file(path, "/dev/stderr"))
 }
 
-// Saves a file with mode 0600.
-fn save_for_owner(path: Path, bytes: [u8]) {
+// Saves a file with mode 0600, unless that could remove the snapshot.
+fn save_for_owner(snapshot: Path, path: Path, bytes: [u8]) {
+  spare_leftovers(snapshot, path)
+
   // The user's umask could take away some of the owner's access too.
   _ = unix.ProcessControl.umask(0o077)
   io.save_private(path, bytes)

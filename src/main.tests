@@ -967,7 +967,8 @@ fn reach(path: Path, route: Route, link: Path) -> Text {
   match route {
     :direct => return "{path}"
     :soft_link => on_disk(() => file_details.make_symlink(path, link))
-    :hard_link => on_disk(() => file_details.make_hard_link(path, link))
+    :hard_link =>
+      on_disk(() => file_details.make_hard_link_in(io.Folder.open_to_edit("."), "{path}", "{link}"))
   }
 
   "{link}"

@@ -230,6 +230,15 @@ for options in '--repair fixed' '--report fixed' '--repair other --report fixed'
   wait
 done
 
+# A save's hidden file is beside the file that its name leads to.
+mkdir below
+ln -s .././fixed below/first
+ln -s below/first second
+for name in second below/./../fixed "$PWD/fixed"; do
+  expect_leftover_spared "$PROGRAM" examine $leftover --repair "$name"
+  expect_leftover_spared examine_piped --report "$name"
+done
+
 # The copy stays if the report's name is bad, or only leads to the copy once that's made.
 ln -s loop loop
 ln -s kept.heap to-copy
