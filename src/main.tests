@@ -1014,3 +1014,130 @@ test "no run removes the snapshot, whatever an interrupted save called it" (
     expect on_disk(() => io.list("out")) == before
   })
 }
+
+test "padding doesn't let the stale blocks in the last one pass for real" with scenarios {
+  with_tool(() => {
+    var heap = heap_with_ends([0x160, 0x190, 0x700])
+    for (start, end) in [(0x210, 0x280), (0x280, 0x2a0), (0x2a0, 0x2f0)] {
+      Block { start, end, state: :used }.write_tags(edit heap)
+    }
+
+    heap[0x190] ^= 1 << 2
+    heap.grow_to(0x800, 0)
+    write_file("padded.heap", heap)
+    stdout = """
+      forward walk: 2 blocks, then stopped at 0x00000190
+      backward walk: 0 blocks, then stopped at 0x00000700
+
+                     spans           bytes
+      header             1             256
+      used               2             144
+      free               0               0
+      fenced             0               0
+      doubtful           2           1,648
+      total              5           2,048
+
+      0x00000000..0x00000100  header
+      0x00000100..0x00000160  used
+      0x00000160..0x00000190  used
+      0x00000190..0x00000700  doubtful
+      0x00000700..0x00000800  doubtful
+
+      0x00000008..0x00000010  the header's size, 1792, isn't the snapshot's
+          likely culprit: a snapshot that was cut short or added to, or else a stray write
+      0x00000010..0x00000100  the header has a wrong link for 15 free lists
+          likely culprit: a stray write
+      0x00000190..0x00000700  two tags agree but for bit 2 of the byte at 0x00000190
+          0x00000190..0x00000700  used, by its foot
+          scar 0x00000190..0x00000191  "u"
+              likely culprit: a flipped bit
+      0x00000700..0x00000800  the header says that the heap ends before these bytes
+          likely culprit: a snapshot that was added to
+          0x00000700..0x00000800  unknown
+
+      4 findings
+
+      """
+    expect run_command("examine padded.heap --map --explain --repair fixed.heap")
+      == CommandResult { exit_code: 1, stdout }
+    expect contents("fixed.heap")[0x198..0x6f8] == heap[0x198..0x6f8]
+    expect run_command("examine fixed.heap").exit_code == 0
+  })
+}
+
+test "an added newline costs no blocks" with scenarios {
+  with_tool(() => {
+    var heap = heap_with_ends([0x160, 0x190, 0x4c0, 0x620])
+    heap[0x160] ^= 1 << 2
+    heap.push('\n')
+    write_file("newline.heap", heap)
+    stdout = """
+      forward walk: 1 block, then stopped at 0x00000160
+      backward walk: 2 blocks, then stopped at 0x00000190
+
+                     spans           bytes
+      header             1             256
+      used               3           1,264
+      free               0               0
+      fenced             0               0
+      doubtful           2              49
+      total              6           1,569
+
+      0x00000000..0x00000100  header
+      0x00000100..0x00000160  used
+      0x00000160..0x00000190  doubtful
+      0x00000190..0x000004c0  used
+      0x000004c0..0x00000620  used
+      0x00000620..0x00000621  doubtful
+
+      0x00000008..0x00000010  the header's size, 1568, isn't the snapshot's
+          likely culprit: a snapshot that was cut short or added to, or else a stray write
+      0x00000010..0x00000100  the header has a wrong link for 15 free lists
+          likely culprit: a stray write
+      0x00000160..0x00000190  two tags agree but for bit 2 of the byte at 0x00000160
+          likely culprit: a flipped bit
+      0x00000620..0x00000621  the header says that the heap ends before these bytes
+          likely culprit: a snapshot that was added to
+
+      4 findings
+
+      """
+    expect run_command("examine newline.heap --map") == CommandResult { exit_code: 1, stdout }
+  })
+}
+
+test "the heap doesn't end at the header's size if a valid foot lies past it" with scenarios {
+  with_tool(() => {
+    var heap = heap_with_ends([0x160, 0x190, 0x700, 0x800, 0x870])
+    heap.store_le64(header.size_field, 0x700)
+    write_file("size.heap", heap)
+    stdout = """
+      forward walk: 5 blocks, all the way
+      backward walk: 5 blocks, all the way
+
+                     spans           bytes
+      header             1             256
+      used               5           1,904
+      free               0               0
+      fenced             0               0
+      doubtful           0               0
+      total              6           2,160
+
+      0x00000000..0x00000100  header
+      0x00000100..0x00000160  used
+      0x00000160..0x00000190  used
+      0x00000190..0x00000700  used
+      0x00000700..0x00000800  used
+      0x00000800..0x00000870  used
+
+      0x00000008..0x00000010  the header's size, 1792, isn't the snapshot's
+          likely culprit: a snapshot that was cut short or added to, or else a stray write
+      0x00000010..0x00000100  the header has a wrong link for 15 free lists
+          likely culprit: a stray write
+
+      2 findings
+
+      """
+    expect run_command("examine size.heap --map") == CommandResult { exit_code: 1, stdout }
+  })
+}
