@@ -78,6 +78,18 @@ pub fn parse(heap: [u8]) -> List<PlainBlock>? {
   all
 }
 
+// Returns the snapshot without any bytes that were added after the heap. The rules below are about
+// what's left.
+pub fn without_added_bytes(snapshot: [u8]) -> [u8] {
+  size = word(snapshot, 8)
+  if size % 16 != 0 or size < 256 or size >= u64(snapshot.size) { return snapshot }
+  for at in Int(size)..snapshot.size {
+    if at % 16 == 8 and foot_before(snapshot, at + 8) is not none { return snapshot }
+  }
+
+  snapshot[..Int(size)]
+}
+
 data Witness {
   start: Int,
   end: Int,

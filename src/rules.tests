@@ -5,14 +5,16 @@ import ./blocks { Block, State }
 import ./chains
 import ./damage { Damage }
 import ./examiner { examine }
+import ./explanations { Explanation }
+import ./findings { Finding }
 import ./header { Side }
 import ./layout { Layout, Span }
 import ./pieces { Piece }
 import ./places { Offset }
 import ./plain { PlainBlock, PlainPiece, PlainScar, overlaps }
 import ./repair { repair }
+import ./report
 import ./sample { Sample }
-import ./scars
 import ./sketch { add_stale, cell, heap_of }
 
 fn as_plain(block: Block) -> PlainBlock {
@@ -24,14 +26,16 @@ fn sound_blocks(layout: Layout) -> List<PlainBlock> {
 }
 
 // Checks what has to hold for any bytes at all, and returns the sound blocks.
-fn check_rules(heap: [u8], min_length: Int) -> List<PlainBlock> {
-  result = examine(heap, min_length)
-  var fixed = copy heap
+fn check_rules(snapshot: [u8], min_length: Int) -> List<PlainBlock> {
+  result = examine(snapshot, min_length)
+  explained = explanations.explain(snapshot, result.layout)
+  var fixed = copy snapshot
   repair(edit fixed, result.layout)
 
-  is_undamaged = plain.parse(heap) is not none
+  heap = plain.without_added_bytes(snapshot)
+  is_undamaged = plain.parse(snapshot) is not none
   expect result.findings.is_empty() == is_undamaged
-  expect (fixed == heap) == is_undamaged
+  expect (fixed == snapshot) == is_undamaged
   expect sound_blocks(chains.survey(heap, min_length).layout) == plain.trusted(heap, min_length)
   verdict = plain.verdict(heap, min_length)
   expect sound_blocks(result.layout) == verdict.sound
@@ -46,14 +50,17 @@ fn check_rules(heap: [u8], min_length: Int) -> List<PlainBlock> {
   // The copy is a heap, with one block for each span.
   copied = plain.parse(fixed) else panic("the copy is damaged")
   expect examine(fixed).findings == []
-  expect result.layout.size() == heap.size and result.layout.span_count() == copied.size + 1
+  expect result.layout.size() == snapshot.size and result.layout.span_count() == copied.size + 1
   for i, block in copied {
     span = result.layout.span(i + 1)
     expect (block.start, block.end) == (Int(span.start), span.end.round_up(16))
     expect block.state == if span.kind is :sound(state) { Int(state.code) } else { plain.fenced }
     expect result.findings.count(finding => finding.start == span.start)
       == Int(span.kind is :doubtful)
-    if span.kind is :doubtful { check_pieces_and_scars(heap, span) }
+    if span.kind is :doubtful {
+      whole = if span.start < heap.size { heap } else { snapshot }
+      check_pieces_and_scars(whole, span, explained[span.start])
+    }
 
     // Only a new fence's tags and a free block's links may change.
     (from, to) = match span.kind {
@@ -62,7 +69,7 @@ fn check_rules(heap: [u8], min_length: Int) -> List<PlainBlock> {
       else => (block.start, block.end)
     }
 
-    if from < to { expect fixed[from..to] == heap[from..to] }
+    if from < to { expect fixed[from..to] == snapshot[from..to] }
   }
 
   sound_blocks(result.layout)
@@ -79,11 +86,10 @@ fn as_plain_piece(piece: Piece) -> PlainPiece {
   }
 }
 
-fn check_pieces_and_scars(heap: [u8], span: Span) {
-  found = pieces.split(heap, span)
-  expect found.map(as_plain_piece) == plain.pieces(heap, span.start, span.end)
+fn check_pieces_and_scars(heap: [u8], span: Span, explanation: Explanation) {
+  expect explanation.pieces.map(as_plain_piece) == plain.pieces(heap, span.start, span.end)
 
-  marks = scars.find(heap, span, found).map(scar => {
+  marks = explanation.scars.map(scar => {
     culprits = scar.suspects.map(problem => problem.culprit())
     PlainScar { start: scar.start, end: scar.end, quote: scar.quote, culprits }
   })
@@ -439,4 +445,88 @@ fn littered_heap(edit rng: Rng) -> List<u8> {
 fn small_block(start: Size, limit: Size, edit rng: Rng) -> Block {
   end = min(start + 16 * rng.between(1, 6), limit)
   Block { start, end, state: if end - start == 16 { :fenced } else { State.all[rng.below(3)] } }
+}
+
+type Source = allocated | forged | tangled | littered
+
+fn damaged_heap(source: Source, edit rng: Rng) -> List<u8> {
+  match source {
+    :allocated => {
+      // The end is wiped from a page's start or from anywhere, or else a late tag has a flipped
+      // bit.
+      aged = allocator.aged(4608, 300, edit rng)
+      var heap = copy aged.heap
+      late = from_plain(aged.blocks[max(aged.blocks.size - rng.between(1, 3), 0)])
+      match rng.below(4) {
+        0 => heap[4096..].fill(0)
+        1 => heap[rng.between(256, heap.size)..].fill(0)
+        2 => heap[late.start] ^= 4
+        else => heap[late.foot()] ^= 4
+      }
+
+      heap
+    }
+    :forged => forged_heap(List.filled_by(8, _ => Forgery.all[rng.below(6)]), false, edit rng)
+    :tangled => tangled_heap(edit rng)
+    :littered => littered_heap(edit rng)
+  }
+}
+
+// Adds zeros or noise, perhaps with a valid head or a link back into the heap, but no valid foot.
+fn with_added_bytes(heap: [u8], edit rng: Rng) -> List<u8> {
+  is_noise = rng.below(2) == 0
+  count = [1, rng.between(1, 64), rng.between(64, 600)][rng.below(3)]
+  var snapshot = heap + List.filled_by(count, _ => if is_noise { u8(rng.below(256)) } else { 0 })
+  if count >= 24 and rng.below(2) == 0 {
+    snapshot.store_le64(heap.size, small_block(heap.size, heap.size + 96, edit rng).tag())
+    snapshot.store_le64(heap.size + 16, u64(cell(rng.below(8))))
+  }
+
+  snapshot
+}
+
+fn spans_of(layout: Layout) -> List<Span> {
+  List.filled_by(layout.span_count(), i => layout.span(i))
+}
+
+fn walk_lines(heap: [u8]) -> List<Text> {
+  var text = List<u8>()
+  report.write(examine(heap), false, Map(), [], piece => text.extend(piece))
+  text.utf8_lossy().lines()[..2].map(line => "{line}")
+}
+
+test "bytes after the heap's end change nothing that's said of its blocks" (
+  seed: Int,
+  source: Source,
+) {
+  var rng = random.new(seed), heap = damaged_heap(source, edit rng)
+  heap.truncate(heap.size / 16 * 16)
+  heap.store_le64(header.size_field, u64(heap.size))
+
+  // If the first block is free, its next link now leads to the added bytes.
+  if heap.size > cell(1) and rng.below(4) == 0 { heap.store_le64(cell(0) + 8, u64(heap.size)) }
+  snapshot = with_added_bytes(heap, edit rng)
+  (alone, padded) = (examine(heap), examine(snapshot))
+  (start, end) = (heap.size, snapshot.size)
+
+  expect spans_of(padded.layout) == spans_of(alone.layout) + [Span { start, end, kind: :doubtful }]
+  expect walk_lines(snapshot) == walk_lines(heap)
+
+  added = [
+    Finding { start: 8, end: 16, problem: :wrong_size(u64(start)) },
+    Finding { start, end, problem: :beyond_heap },
+  ]
+  expect padded.findings == (alone.findings + added).sorted_by(finding => finding.start)
+
+  var explained = explanations.explain(snapshot, padded.layout)
+  _ = explained.swap_remove(start)
+  expect explained == explanations.explain(heap, alone.layout)
+  _ = check_rules(snapshot, 3)
+}
+
+test "the rules hold whatever size the header gives" (seed: Int, source: Source) {
+  var rng = random.new(seed), heap = damaged_heap(source, edit rng)
+  size = if rng.below(2) == 0 { rng.below(heap.size) } else { heap.size - rng.below(128) }
+  heap.store_le64(header.size_field, u64(size / 8 * 8))
+  _ = check_rules(heap, 3)
 }
