@@ -27,6 +27,8 @@
 13. The file of `--report` holds exactly the report that would have been printed.
 14. Only I can read that file, even while it's being written.
 15. No run removes my snapshot, whatever it's called.
+16. If the header's size is intact, bytes after the heap's end, with no valid foot, change nothing
+    that's said of its blocks.
 
 ## Other rules
 - A block with one good tag is fenced off, with its contents kept. It's never mended.
@@ -39,7 +41,9 @@
 - From a span's end, a lost foot is made up for by the largest block that lies in what's left. A
   head inside one of the earlier pieces doesn't count.
 - A valid tag isn't broken even if it describes another block than its piece, so it leaves no scar.
-- A last page that the snapshot cuts short counts as all zeros if what's there of it is.
+- A last page that the heap or the snapshot cuts short counts as all zeros if what's there of it is.
+- Added bytes are split into pieces like any span that ends the snapshot, so a valid head at their
+  start can give them a piece and a scar.
 - `--at` speaks of the snapshot, even with `--repair`, so the copy's padding is past the end.
 - An offset's hex digits may be in either case, but `0X`, a sign, a space or `_` is refused. A
   leading zero doesn't make it octal.

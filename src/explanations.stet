@@ -1,5 +1,7 @@
 // Gathers what `--explain` shows. It's all read from the snapshot at once, since a repair changes
 // those bytes before the report is written.
+import ./blocks { header_size, max_heap_size }
+import ./header
 import ./layout { Layout, Span }
 import ./pieces { Piece }
 import ./scars { Scar }
@@ -29,20 +31,32 @@ pub spec fn are_true(by_start: Map<Size, Explanation>, heap: [u8], layout: Layou
 }
 
 // Returns the explanation of each doubtful span, by where the span starts.
-pub fn explain(heap: [u8], layout: Layout) -> Map<Size, Explanation> {
-  require heap.size == layout.size()
+pub fn explain(snapshot: [u8], layout: Layout) -> Map<Size, Explanation> {
+  require snapshot.size == layout.size()
   claim never panics
   claim terminates
-  claim are_true(result, heap, layout)
+  claim are_true(result, snapshot, layout)
 
+  heap_end = header.heap_end(snapshot)
   var by_start = Map<Size, Explanation>()
   for index in 1..layout.span_count() {
     span = layout.span(index)
     if span.kind is :doubtful {
-      found = pieces.split(heap, span)
-      by_start[span.start] = Explanation { scars: scars.find(heap, span, found), pieces: found }
+      by_start[span.start] = explain_span(snapshot, heap_end, span)
     }
   }
 
   by_start
+}
+
+fn explain_span(snapshot: [u8], heap_end: Size, span: Span) -> Explanation {
+  proved require header_size <= span.start < span.end <= snapshot.size <= max_heap_size
+  proved require heap_end <= snapshot.size
+  claim never panics
+  claim result.is_true_of(snapshot, span)
+
+  // Added bytes have no say in the heap's own spans, even where they share a page.
+  heap = snapshot[..if span.end <= heap_end { heap_end } else { snapshot.size }]
+  found = pieces.split(heap, span)
+  Explanation { scars: scars.find(heap, span, found), pieces: found }
 }

@@ -38,6 +38,38 @@ pub fn declared_size(heap: [u8]) -> Size? {
   if header_size <= size <= max_heap_size and size % grain == 0 { Int(size) } else { none }
 }
 
+// Returns where the heap ends. That's the snapshot's end, unless bytes were added after it.
+pub fn heap_end(snapshot: [u8]) -> Size {
+  require snapshot.size <= max_heap_size
+  claim never panics
+  claim terminates
+  claim result
+    == if declared_size(snapshot) is some(size)
+        and size < snapshot.size
+        and not has_foot_past(snapshot, size) {
+          size
+        } else {
+          snapshot.size
+        }
+
+  size = declared_size(snapshot) else return snapshot.size
+  var at = size
+  while at + grain <= snapshot.size {
+    invariant at % grain == 0, at >= size
+    invariant every end in size + tag_size..=at { blocks.by_foot(snapshot, end) is none }
+
+    // This foot is more likely the heap's own, and then it's the size that's wrong.
+    if blocks.by_foot(snapshot, at + grain) is not none { return snapshot.size }
+    at += grain
+  }
+
+  min(size, snapshot.size)
+}
+
+pub spec fn has_foot_past(snapshot: [u8], size: Size) -> Bool {
+  any end in size + tag_size..=snapshot.size { blocks.by_foot(snapshot, end) is not none }
+}
+
 pub fn list_for(block: Block) -> ListNumber {
   claim result == 0 or block.size() >= 32 << result
   claim result == list_count - 1 or block.size() < 64 << result

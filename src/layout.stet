@@ -97,6 +97,14 @@ pub spec fn Layout.only_doubts(self, before: Layout) -> Bool {
     and every i in 0..@span_count() { @kinds[i] == before.kinds[i] or @kinds[i] is :doubtful }
 }
 
+// Whether this is `before`, with at most one more span at the end, which is doubtful.
+pub spec fn Layout.only_adds_doubt(self, before: Layout) -> Bool {
+  count = before.span_count()
+  count <= @span_count() <= count + 1
+    and (every i in 0..count { @span(i) == before.span(i) })
+    and (@span_count() == count or @span(count).kind is :doubtful)
+}
+
 // Whether each block that's called sound has both of its tags in the heap.
 pub spec fn Layout.is_borne_out_by(self, heap: [u8]) -> Bool {
   every i in 0..@span_count() {

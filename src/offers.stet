@@ -22,6 +22,32 @@ pub proof fn stay_safe(heap: [u8], before: Layout, after: Layout) {
   claim are_safe(heap, after)
 }
 
+// Nor do bytes that are added to a heap of the size that its header gives.
+pub proof fn stay_safe_if_added_to(snapshot: [u8], alone: Layout, layout: Layout) {
+  require alone.size() <= snapshot.size <= max_heap_size, layout.only_adds_doubt(alone)
+  require header.declared_size(snapshot) == alone.size()
+  require are_safe(snapshot[..alone.size()], alone)
+  claim are_safe(snapshot, layout)
+
+  heap = snapshot[..alone.size()]
+  prove header.declared_size(heap) == heap.size
+  prove every list in 0..list_count, i in 1..layout.span_count() {
+    layout.is_on(i, list) == alone.is_on(i, list)
+  }
+
+  prove every node: Size, side: Side {
+    if link(heap, node, side) is some(to) { link(snapshot, node, side) == to }
+  }
+
+  prove every at: Size {
+    if is_linked_back_to(heap, at) { is_linked_back_to(snapshot, at) }
+  }
+
+  prove every list in 0..list_count, side: Side, from: Size {
+    if leads_on(heap, alone, list, side, from) { leads_on(snapshot, layout, list, side, from) }
+  }
+}
+
 // Whether every root's links agree with the layout.
 pub spec fn roots_lead_on(heap: [u8], layout: Layout) -> Bool {
   every list in 0..list_count {
@@ -77,6 +103,20 @@ pub spec fn heed_used_tags(heap: [u8], surveyed: Layout, layout: Layout) -> Bool
   every i in 1..layout.span_count() {
     if layout.span(i).kind is :sound(:free) { not is_called_used(heap, surveyed, layout.span(i)) }
   }
+}
+
+// The same, for a tag in the bytes that were added after the heap's end.
+pub spec fn heed_added_tags(snapshot: [u8], heap_end: Size, layout: Layout) -> Bool {
+  every i in 1..layout.span_count(), at in heap_end..snapshot.size {
+    if layout.span(i).kind is :sound(:free) { not tag_calls_used(snapshot, at, layout.span(i)) }
+  }
+}
+
+// The added bytes have no valid foot, and a head there only describes later bytes.
+pub proof fn heed_added_heads(snapshot: [u8], alone: Layout, layout: Layout) {
+  require snapshot.size <= max_heap_size, layout.only_adds_doubt(alone)
+  require not header.has_foot_past(snapshot, alone.size())
+  claim heed_added_tags(snapshot, alone.size(), layout)
 }
 
 pub spec fn is_called_used(heap: [u8], surveyed: Layout, span: Span) -> Bool {

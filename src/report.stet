@@ -39,8 +39,8 @@ pub fn write<E>(
   located: [Place],
   add: fn([u8]) fails E,
 ) {
-  Examination { layout, forward, backward, findings: found } = examination
-  add(walk_line("forward", forward, forward.end, layout.size()))
+  Examination { layout, heap_end, forward, backward, findings: found } = examination
+  add(walk_line("forward", forward, forward.end, heap_end))
   add(walk_line("backward", backward, backward.start, header_size))
   add("\n{totals(layout)}\n")
   if has_map {

@@ -37,6 +37,12 @@ run(0, "sample -o damaged --size 256M --times 100" + "".join(f" -d {k}" for k in
 report = examine_and_repair()
 assert all(spans(report, kind) > 0.99 * spans(whole, kind) for kind in ["used", "free"])
 
+# Nor does it lose any more once as many zeros again are added.
+os.truncate("damaged", 512 << 20)
+padded = examine_and_repair("--explain")
+assert all(spans(padded, kind) == spans(report, kind) for kind in ["used", "free"])
+assert spans(padded, "doubtful") == spans(report, "doubtful") + 1
+
 # Nobody else can read the copy even while it's being written.
 assert modes_while_copying() == {0o600}
 
