@@ -1141,3 +1141,33 @@ test "the heap doesn't end at the header's size if a valid foot lies past it" wi
     expect run_command("examine size.heap --map") == CommandResult { exit_code: 1, stdout }
   })
 }
+
+test "a broken head's finding isn't misled by the foot of an earlier block" with scenarios {
+  with_tool(() => {
+    write_file(leftover, heap_with_stale_feet())
+    stdout = """
+      forward walk: 1 block, then stopped at 0x00000160
+      backward walk: 1 block, then stopped at 0x00000790
+
+                     spans           bytes
+      header             1             256
+      used               5             848
+      free               0               0
+      fenced             0               0
+      doubtful           2             944
+      total              8           2,048
+
+      0x00000010..0x00000100  the header has a wrong link for 15 free lists
+          likely culprit: a stray write
+      0x00000160..0x000001b0  two tags agree but for bit 4 of the byte at 0x00000164
+          likely culprit: a flipped bit
+      0x00000430..0x00000790  the head at 0x00000430 is written over, but not its foot
+          likely culprit: a write before the start of the block at 0x00000430 (864 bytes)
+
+      3 findings
+
+      """
+    expect run_command("examine {leftover} --repair other")
+      == CommandResult { exit_code: 1, stdout }
+  })
+}
