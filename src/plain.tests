@@ -326,6 +326,11 @@ pub fn scars(heap: [u8], start: Int, end: Int) -> List<PlainScar> {
   found
 }
 
+pub fn is_in_zero_page(heap: [u8], at: Int) -> Bool {
+  page = at - at % 4096
+  heap[page..min(page + 4096, heap.size)].all(byte => byte == 0)
+}
+
 fn culprits_of(
   heap: [u8],
   blocks: [PlainBlock],
@@ -333,10 +338,7 @@ fn culprits_of(
   first: Int,
   last: Int,
 ) -> List<Text> {
-  page = first - first % 4096
-  if heap[page..min(page + 4096, heap.size)].all(byte => byte == 0) {
-    return ["a page that was lost or wiped"]
-  }
+  if is_in_zero_page(heap, first) { return ["a page that was lost or wiped"] }
 
   var found = List<Text>()
   wrong_bits = run.sum(kind => if kind is :broken(bits) { bits.count_ones() } else { 0 })

@@ -60,6 +60,9 @@ fn check_rules(snapshot: [u8], min_length: Int) -> List<PlainBlock> {
     if span.kind is :doubtful {
       whole = if span.start < heap.size { heap } else { snapshot }
       check_pieces_and_scars(whole, span, explained[span.start])
+      finding =
+        result.findings.first_where(about => about.start == span.start) else panic("it was counted")
+      check_broken_head(heap, finding)
     }
 
     // Only a new fence's tags and a free block's links may change.
@@ -95,6 +98,26 @@ fn check_pieces_and_scars(heap: [u8], span: Span, explanation: Explanation) {
   })
 
   expect marks == plain.scars(heap, span.start, span.end)
+}
+
+// If a span begins with a broken head, its finding goes by its first piece.
+fn check_broken_head(heap: [u8], finding: Finding) {
+  start = finding.start
+  head = heap.le64(start) else return
+  if plain.head_at(heap, start) is not none or heap.le64(8) == u64(start) { return }
+
+  first = plain.pieces(heap, start, finding.end)[0].block
+  culprit: Text = if plain.is_in_zero_page(heap, start) {
+    "a page that was lost or wiped"
+  } else if first.state != 0 and (head ^ plain.tag_of(first)).count_ones() == 1 {
+    "a flipped bit"
+  } else if first.state == plain.used {
+    "a write before the start of the block at 0x{start.hex(8)} ({first.end - start} bytes)"
+  } else {
+    "a stray write"
+  }
+
+  expect finding.problem.culprit() == culprit
 }
 
 // A block has to begin or end beside a sound block, and at each end of the heap. So a valid tag
@@ -192,6 +215,27 @@ test "an allocator that stops at any write doesn't harm the other used blocks" (
 
       sound = check_rules(wiped, 3)
       expect bystanders.all(block => sound.has(block))
+    }
+  }
+}
+
+test "a flipped bit in an allocator's head is pinned down if its block is a span alone" (
+  seed: Int,
+) {
+  var rng = random.new(seed)
+  aged = allocator.aged(4096, 300, edit rng)
+  for block in aged.blocks {
+    var heap = copy aged.heap
+    (byte, bit) = (block.start + rng.below(8), rng.below(8))
+    heap[byte] ^= u8(1) << bit
+    finding = examine(heap).findings.first_where(about => about.start <= byte < about.end)
+      else panic("the flip was missed")
+
+    // Stale tags may put its neighbors in the same span, whose first piece may then be another.
+    if (finding.start, finding.end) == (block.start, block.end) {
+      expect finding.problem == :flipped_bit(byte, bit)
+    } else {
+      check_broken_head(heap, finding)
     }
   }
 }
