@@ -37,10 +37,13 @@ fn diagnose_head(heap: [u8], start: Size, end: Size) -> Problem {
     else if block.state is :used { :underrun(block) } else { :smashed_tag(start) }
 }
 
-// Looks for a foot that says that its block began at `start`.
+// Returns the largest block that a foot says began at `start`, which is the span's first piece. A
+// merge leaves the feet of smaller ones behind.
 fn find_by_foot(heap: [u8], start: Size, limit: Size) -> Block? {
-  for end in start + grain..=limit by grain {
-    if blocks.by_foot(heap, end) is some(block) and block.start == start { return block }
+  for grains in reverse 1..=(limit - start) / grain {
+    if blocks.by_foot(heap, start + grains * grain) is some(block) and block.start == start {
+      return block
+    }
   }
 
   none
