@@ -1171,3 +1171,69 @@ test "a broken head's finding isn't misled by the foot of an earlier block" with
       == CommandResult { exit_code: 1, stdout }
   })
 }
+
+test "a free block whose links were zeroed was written to after it was freed" with scenarios {
+  with_tool(() => {
+    expect run_command("sample -o a").exit_code == 0
+    var heap = contents("a")
+    heap[62344..][..16].fill(0)
+    write_file("a", heap)
+    finding = """
+      the next link is 0x00000000, where the tags call for 0x00000010
+          likely culprit: a write to this block after it was freed
+
+      1 finding
+
+      """
+    expect run_command("examine a").stdout.ends_with(finding)
+  })
+}
+
+test "a flipped bit is only blamed for a lone wrong link that isn't zero" with scenarios {
+  with_tool(() => {
+    var heap =
+      heap_with_ends([0x600, 0xa40, 0xa60, 0xb60, 0xbc0, 0xf20, 0x1070, 0x1170, 0x1390, 0x1a00])
+    var writer = header.Writer.new()
+    for (start, end) in [(0xa40, 0xa60), (0xb60, 0xbc0), (0xf20, 0x1070), (0x1170, 0x1390)] {
+      block = Block { start, end, state: :free }
+      block.write_tags(edit heap)
+      writer.add_free(edit heap, block)
+    }
+
+    writer.finish(edit heap)
+    heap[0x80..0x100].fill('.')
+    heap[0xa48..0xa58].fill(0)
+    heap[0xb68] ^= 1
+    scribble(edit heap, 0xb70, "password")
+    heap[0xf28] = 0
+    heap[0x1178] ^= 4
+    write_file("links.heap", heap)
+    stdout = """
+      forward walk: 10 blocks, all the way
+      backward walk: 10 blocks, all the way
+
+                     spans           bytes
+      header             1             256
+      used               6           5,392
+      free               0               0
+      fenced             0               0
+      doubtful           4           1,008
+      total             11           6,656
+
+      0x00000080..0x00000100  the header has a wrong link for 8 free lists
+          likely culprit: a stray write
+      0x00000a40..0x00000a60  the next link is 0x00000000, where the tags call for 0x00000010
+          likely culprit: a write to this block after it was freed
+      0x00000b60..0x00000bc0  the next link is 0x00000021, where the tags call for 0x00000020
+          likely culprit: a write to this block after it was freed
+      0x00000f20..0x00001070  the next link is 0x00000000, where the tags call for 0x00000040
+          likely culprit: a write to this block after it was freed
+      0x00001170..0x00001390  the next link is 0x00000054, where the tags call for 0x00000050
+          likely culprit: a flipped bit
+
+      5 findings
+
+      """
+    expect run_command("examine links.heap") == CommandResult { exit_code: 1, stdout }
+  })
+}
