@@ -147,14 +147,20 @@ pub fn trusted(heap: [u8], min_length: Int) -> List<PlainBlock> {
   sound.sorted_by(block => block.start)
 }
 
+// A link that's held against its node. `field` is where it's kept.
+pub data WrongLink { node: Int, field: Int, expected: Int }
+
 // What the free lists say about the trusted blocks, and about the roots.
-data Hearing { doubted: Set<Int> = Set(), linked_back_to: Set<Int> = Set() }
+data Hearing { doubted: Set<Int> = Set(), linked_back_to: Set<Int> = Set(), wrong_links: List<WrongLink> = [] }
+
+fn field_of(node: Int, direction: Int) -> Int {
+  node + (if node < 256 { 0 } else { 8 }) + (if direction == 1 { 0 } else { 8 })
+}
 
 // Returns where a node's link leads, or -1. A direction is 1 for next, and -1 for previous.
 pub fn link(heap: [u8], node: Int, direction: Int) -> Int {
   if not 0 <= node <= heap.size { return -1 }
-  field = node + (if node < 256 { 0 } else { 8 }) + (if direction == 1 { 0 } else { 8 })
-  value = heap.le64(field) else return -1
+  value = heap.le64(field_of(node, direction)) else return -1
   if value <= 1 << 40 { Int(value) } else { -1 }
 }
 
@@ -201,7 +207,11 @@ fn Hearing.go_around(edit self, heap: [u8], blocks: [PlainBlock], list: Int, dir
       and (in_use is none or link(heap, expected, -direction) == to)
 
     if is_mutual { @linked_back_to.add(at) }
-    if is_on_ring and not is_mutual and not is_harmless { @doubted.add(at) }
+    if is_on_ring and not is_mutual and not is_harmless {
+      @doubted.add(at)
+      @wrong_links.push(WrongLink { node: at, field: field_of(at, direction), expected })
+    }
+
     if is_believed { @doubted.extend(passed) }
     if is_believed and host is some(block) { @doubted.add(block.start) }
 
@@ -230,7 +240,7 @@ fn used_by_doubtful_tags(heap: [u8], blocks: [PlainBlock]) -> List<PlainBlock> {
   described
 }
 
-pub data Verdict { sound: List<PlainBlock>, bad_roots: Int }
+pub data Verdict { sound: List<PlainBlock>, bad_roots: Int, wrong_links: List<WrongLink> }
 
 // Returns what's left of the trusted blocks once the lists and other tags have had their say.
 pub fn verdict(heap: [u8], min_length: Int) -> Verdict {
@@ -248,6 +258,17 @@ pub fn verdict(heap: [u8], min_length: Int) -> Verdict {
         and (block.state != free or not maybe_live.any(other => overlaps(other, block)))
     }),
     bad_roots: hearing.doubted.count(node => node < 256),
+    wrong_links: hearing.wrong_links,
+  }
+}
+
+// Says who's to blame for one block's wrong links.
+pub fn culprit_of_links(heap: [u8], wrong: [WrongLink]) -> Text {
+  found = word(heap, wrong[0].field)
+  if wrong.size == 1 and found != 0 and (found ^ u64(wrong[0].expected)).count_ones() == 1 {
+    "a flipped bit"
+  } else {
+    "a write to this block after it was freed"
   }
 }
 

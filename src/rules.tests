@@ -11,7 +11,7 @@ import ./header { Side }
 import ./layout { Layout, Span }
 import ./pieces { Piece }
 import ./places { Offset }
-import ./plain { PlainBlock, PlainPiece, PlainScar, overlaps }
+import ./plain { PlainBlock, PlainPiece, PlainScar, WrongLink, overlaps }
 import ./repair { repair }
 import ./report
 import ./sample { Sample }
@@ -63,6 +63,7 @@ fn check_rules(snapshot: [u8], min_length: Int) -> List<PlainBlock> {
       finding =
         result.findings.first_where(about => about.start == span.start) else panic("it was counted")
       check_broken_head(heap, finding)
+      check_wrong_links(heap, finding, verdict.wrong_links.filter(link => link.node == span.start))
     }
 
     // Only a new fence's tags and a free block's links may change.
@@ -118,6 +119,12 @@ fn check_broken_head(heap: [u8], finding: Finding) {
   }
 
   expect finding.problem.culprit() == culprit
+}
+
+fn check_wrong_links(heap: [u8], finding: Finding, wrong: [WrongLink]) {
+  if finding.problem.evidence().contains(" link is ") {
+    expect finding.problem.culprit() == plain.culprit_of_links(heap, wrong)
+  }
 }
 
 // A block has to begin or end beside a sound block, and at each end of the heap. So a valid tag
@@ -237,6 +244,32 @@ test "a flipped bit in an allocator's head is pinned down if its block is a span
     } else {
       check_broken_head(heap, finding)
     }
+  }
+}
+
+type LinkHarm = spared | flipped | zeroed | scribbled
+
+test "a write over a free block's link is never blamed on a flipped bit" (
+  seed: Int,
+  next: LinkHarm,
+  previous: LinkHarm,
+) {
+  var rng = random.new(seed)
+  aged = allocator.aged(2048, 100, edit rng)
+  victim = rng.choice(aged.blocks.filter(block => block.state == plain.free)) else return
+  var heap = aged.wiped_heap()
+  for (field, harm) in [(victim.start + 8, next), (victim.start + 16, previous)] {
+    heap.store_le64(field, match harm {
+      :spared => heap.load_le64(field)
+      :flipped => heap.load_le64(field) ^ (u64(1) << rng.below(64))
+      :zeroed => 0
+      :scribbled => rng.next() | (3 << 62)
+    })
+  }
+
+  _ = check_rules(heap, 3)
+  if next is :zeroed | :scribbled or previous is :zeroed | :scribbled {
+    expect examine(heap).findings.all(finding => finding.problem.culprit() != "a flipped bit")
   }
 }
 
