@@ -1,9 +1,9 @@
-// Guesses what broke the tags in a span that no chain covers.
+// Guesses what broke a free block's links, or the tags in a span that no chain covers.
 //
 // Such a span begins where a trusted block or the header ends, so a block should start there. We
 // look at what's left of that block's two tags. Any later damage in the same span isn't named.
 import ./blocks { Block, grain, tag_size }
-import ./findings { Problem, lone_bit }
+import ./findings { Problem }
 import ./header
 
 pub const page_size = 4096
@@ -47,6 +47,25 @@ fn find_by_foot(heap: [u8], start: Size, limit: Size) -> Block? {
   }
 
   none
+}
+
+// Chooses one block's finding from all that the lists hold against it, in the order it was found.
+pub fn diagnose_links(problems: [Problem]) -> Problem {
+  require not problems.is_empty()
+
+  // A root such as 0x10 is one bit from zero, but a program is far likelier to have written a zero.
+  is_alone = problems.count(problem => problem is :bad_link(..)) == 1
+  match problems[0] {
+    :bad_link(side, found, expected)
+      if is_alone and found != 0 and lone_bit(found ^ u64(expected)) is not none =>
+        :flipped_link(side, found, expected)
+    else => problems[0]
+  }
+}
+
+// Returns the position of the only bit that's set, if there's just one.
+fn lone_bit(word: u64) -> Int? {
+  if word.count_ones() == 1 { word.trailing_zeros() } else { none }
 }
 
 pub fn flipped_bit(heap: [u8], tag_offset: Size, expected: u64) -> Problem? {

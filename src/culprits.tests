@@ -68,6 +68,7 @@ test "bytes that were added to the snapshot are beyond the heap" {
 }
 
 test "a link that's off by one bit isn't put down to a write after free" {
-  expect Problem.bad_link(:next, 0x1_0140, 0x140).culprit() == "a flipped bit"
-  expect Problem.bad_link(:next, 0, 0x140).culprit() == "a write to this block after it was freed"
+  expect diagnose_links([:bad_link(:next, 0x1_0140, 0x140)]).culprit() == "a flipped bit"
+  expect diagnose_links([:bad_link(:next, 0, 0x140)]).culprit()
+    == "a write to this block after it was freed"
 }

@@ -23,6 +23,7 @@ pub type Problem =
   | beyond_heap
   // Between the tags and the free lists.
   | bad_link(side: Side, found: u64, expected: Size)
+  | flipped_link(side: Side, found: u64, expected: Size)
   | unlisted
   | still_listed
   | mislisted(at: Size)
@@ -42,11 +43,6 @@ pub spec fn Finding.is_heeded_by(self, layout: Layout) -> Bool {
 
 pub fn address(offset: Int) -> Text { "0x{offset.hex(8)}" }
 
-// Returns the position of the only bit that's set, if there's just one.
-pub fn lone_bit(word: u64) -> Int? {
-  if word.count_ones() == 1 { word.trailing_zeros() } else { none }
-}
-
 // Says what the snapshot shows.
 pub fn Problem.evidence(self) -> Text {
   match self {
@@ -64,7 +60,7 @@ pub fn Problem.evidence(self) -> Text {
     :called_used => "the tags say free, but a tag in a doubtful span says used"
     :cut_short => "the snapshot ends in the middle of a block"
     :beyond_heap => "the header says that the heap ends before these bytes"
-    :bad_link(side, found, expected) =>
+    :bad_link(side, found, expected) | :flipped_link(side, found, expected) =>
       "the {side.name} link is 0x{found.hex(8)}, where the tags call for {address(expected)}"
     :unlisted => "the tags say free, but the free list passes over this block"
     :still_listed => "the tags say used, but a free list leads to this block"
@@ -82,13 +78,12 @@ pub fn Problem.culprit(self) -> Text {
     :overrun(block) => "a write past the end of {describe(block)}"
     :underrun(block) => "a write before the start of {describe(block)}"
     :tags_disagree(block) => "an update that stopped halfway, to {describe(block)}"
-    :flipped_bit(..) => "a flipped bit"
+    :flipped_bit(..) | :flipped_link(..) => "a flipped bit"
     :lost_page(_) => "a page that was lost or wiped"
     :overlap => "an unfinished merge or split, or else stale tags near other damage"
     :called_used => "stale tags near other damage"
     :cut_short => "a snapshot that was cut short"
     :beyond_heap => "a snapshot that was added to"
-    :bad_link(_, found, expected) if lone_bit(found ^ u64(expected)) is not none => "a flipped bit"
     :bad_link(..) => "a write to this block after it was freed"
     :unlisted => "an allocation or a free that stopped halfway"
     :still_listed => "an allocation that left the block on its list"

@@ -6,6 +6,7 @@
 part proofs/lists
 
 import ./blocks { Block, grain, header_size, max_heap_size }
+import ./culprits
 import ./findings { Finding, Problem }
 import ./header { ListNumber, Side, link_field, list_count }
 import ./layout { Layout }
@@ -167,7 +168,21 @@ fn target_of(heap: [u8], from: Size, side: Side) -> Size? {
   if link < max_heap_size and link % grain == 0 { Int(link) } else { none }
 }
 
-// The sort is stable, so a block keeps the first problem that was found with it.
+// Gives each node's first entry the problem that speaks for them all. They have to be sorted.
+fn diagnose_all(edit suspects: [Suspect]) {
+  claim never panics
+  claim every i in 0..suspects.size { suspects[i].at == old suspects[i].at }
+
+  var first: Size = 0
+  for i in 0..suspects.size {
+    if suspects.get(i + 1)?.at == suspects[i].at { continue }
+    problems = suspects[first..i + 1].map(suspect => suspect.problem)
+    suspects[first].problem = culprits.diagnose_links(problems)
+    first = i + 1
+  }
+}
+
+// The sort is stable, so a block's problems stay in the order that they were found.
 fn doubt_all(take suspects: List<Suspect>, edit layout: Layout) -> List<Finding> {
   proved require are_placed(suspects, layout)
   claim never panics
@@ -184,6 +199,7 @@ fn doubt_all(take suspects: List<Suspect>, edit layout: Layout) -> List<Finding>
   spec before = layout
   spec accused = suspects
   suspects.sort_by_int(suspect => suspect.at)
+  diagnose_all(edit suspects)
   suspects.dedup_by(suspect => suspect.at)
   prove every at: Size { is_suspected(suspects, at) == is_suspected(accused, at) }
   roots = suspects.partition_point(suspect => suspect.at < header_size)

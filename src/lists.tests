@@ -6,8 +6,12 @@ fn findings_in(heap: [u8], min_length: Int = 3) -> List<Finding> {
   check(heap, edit layout)
 }
 
+// Cells are often one bit apart. These tests are about which links are wrong, whatever the culprit.
 fn problems(heap: [u8], min_length: Int = 3) -> List<(Size, Problem)> {
-  findings_in(heap, min_length).map(finding => (finding.start, finding.problem))
+  findings_in(heap, min_length).map(finding => match finding.problem {
+    :flipped_link(side, found, expected) => (finding.start, Problem.bad_link(side, found, expected))
+    else => (finding.start, finding.problem)
+  })
 }
 
 fn set_link(edit heap: [u8], node: Size, side: Side, target: u64) {

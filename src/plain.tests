@@ -151,7 +151,11 @@ pub fn trusted(heap: [u8], min_length: Int) -> List<PlainBlock> {
 pub data WrongLink { node: Int, field: Int, expected: Int }
 
 // What the free lists say about the trusted blocks, and about the roots.
-data Hearing { doubted: Set<Int> = Set(), linked_back_to: Set<Int> = Set(), wrong_links: List<WrongLink> = [] }
+data Hearing {
+  doubted: Set<Int> = Set(),
+  linked_back_to: Set<Int> = Set(),
+  wrong_links: List<WrongLink> = [],
+}
 
 fn field_of(node: Int, direction: Int) -> Int {
   node + (if node < 256 { 0 } else { 8 }) + (if direction == 1 { 0 } else { 8 })
