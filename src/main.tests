@@ -1237,3 +1237,37 @@ test "a flipped bit is only blamed for a lone wrong link that isn't zero" with s
     expect run_command("examine links.heap") == CommandResult { exit_code: 1, stdout }
   })
 }
+
+test "a page of zeros that takes a link but no tag is a lost page" with scenarios {
+  with_tool(() => {
+    var heap = heap_with_ends([0x570, 0xab0, 0xff0, 0x3000, 0x3040, 0x32b0, 0x3410])
+    Block { start: 0xff0, end: 0x3000, state: :free }.write_tags(edit heap)
+    heap.store_le64(0xff8, 0x3040)
+    heap[0x1000..0x2000].fill(0)
+    heap[0x3040..0x32b0].fill('.')
+    write_file("page.heap", heap)
+    stdout = """
+      forward walk: 5 blocks, then stopped at 0x00003040
+      backward walk: 1 block, then stopped at 0x000032b0
+
+                     spans           bytes
+      header             1             256
+      used               5           4,240
+      free               0               0
+      fenced             0               0
+      doubtful           2           8,832
+      total              8          13,328
+
+      0x00000010..0x00000100  the header has a wrong link for 15 free lists
+          likely culprit: a stray write
+      0x00000ff0..0x00003000  the page at 0x00001000 is all zeros
+          likely culprit: a page that was lost or wiped
+      0x00003040..0x000032b0  the tag at 0x00003040 is written over
+          likely culprit: a stray write
+
+      3 findings
+
+      """
+    expect run_command("examine page.heap") == CommandResult { exit_code: 1, stdout }
+  })
+}
