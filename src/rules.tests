@@ -122,7 +122,9 @@ fn check_broken_head(heap: [u8], finding: Finding) {
 }
 
 fn check_wrong_links(heap: [u8], finding: Finding, wrong: [WrongLink]) {
-  if finding.problem.evidence().contains(" link is ") {
+  if wrong is [only] and plain.is_in_zero_page(heap, only.field) {
+    expect finding.problem == :lost_page(only.field / 4096 * 4096)
+  } else if finding.problem.evidence().contains(" link is ") {
     expect finding.problem.culprit() == plain.culprit_of_links(heap, wrong)
   }
 }
@@ -249,6 +251,15 @@ test "a flipped bit in an allocator's head is pinned down if its block is a span
 
 type LinkHarm = spared | flipped | zeroed | scribbled
 
+fn harm_link(edit heap: [u8], field: Size, harm: LinkHarm, edit rng: Rng) {
+  heap.store_le64(field, match harm {
+    :spared => heap.load_le64(field)
+    :flipped => heap.load_le64(field) ^ (u64(1) << rng.below(64))
+    :zeroed => 0
+    :scribbled => rng.next() | (3 << 62)
+  })
+}
+
 test "a write over a free block's link is never blamed on a flipped bit" (
   seed: Int,
   next: LinkHarm,
@@ -258,19 +269,43 @@ test "a write over a free block's link is never blamed on a flipped bit" (
   aged = allocator.aged(2048, 100, edit rng)
   victim = rng.choice(aged.blocks.filter(block => block.state == plain.free)) else return
   var heap = aged.wiped_heap()
-  for (field, harm) in [(victim.start + 8, next), (victim.start + 16, previous)] {
-    heap.store_le64(field, match harm {
-      :spared => heap.load_le64(field)
-      :flipped => heap.load_le64(field) ^ (u64(1) << rng.below(64))
-      :zeroed => 0
-      :scribbled => rng.next() | (3 << 62)
-    })
-  }
-
+  harm_link(edit heap, victim.start + 8, next, edit rng)
+  harm_link(edit heap, victim.start + 16, previous, edit rng)
   _ = check_rules(heap, 3)
   if next is :zeroed | :scribbled or previous is :zeroed | :scribbled {
     expect examine(heap).findings.all(finding => finding.problem.culprit() != "a flipped bit")
   }
+}
+
+// Returns a heap whose second free block starts just before the page at 4096, and runs through it.
+fn heap_across_page(edit rng: Rng) -> List<u8> {
+  var heap = List.filled(16_384, u8('.')), writer = header.Writer.new(), start: Size = 256
+  for end in [1024, 4096 - 16 * rng.between(1, 2), 8192 + 16 * rng.below(3), 9216, heap.size] {
+    block = Block { start, end, state: if end - start > 2048 { :free } else { :used } }
+    block.write_tags(edit heap)
+    if block.state is :free { writer.add_free(edit heap, block) }
+    start = end
+  }
+
+  writer.finish(edit heap)
+  heap
+}
+
+test "a lost page is named if it's the only damage, whatever it takes" (seed: Int, next: LinkHarm) {
+  var rng = random.new(seed), heap = heap_across_page(edit rng)
+  heap[4096..8192].fill(0)
+  _ = check_rules(heap, 3)
+  expect examine(heap).findings.all(finding => finding.problem == :lost_page(4096))
+
+  // It's another matter if the other link is wrong too, or if the page isn't all zeros.
+  harm_link(edit heap, 4088, next, edit rng)
+  if rng.below(3) == 0 { heap[rng.between(4096, 8191)] = 1 }
+  if rng.below(3) == 0 { heap.store_le64(9216 + 8 * rng.below(3), 0) }
+  if rng.below(3) == 0 {
+    heap.store_le64(header.root(7), [9216, u64(header.root(7))][rng.below(2)])
+  }
+
+  _ = check_rules(heap, 3)
 }
 
 fn from_plain(block: PlainBlock) -> Block {
