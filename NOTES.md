@@ -60,6 +60,10 @@
   doubted, unless its target links back.
 - A list is followed through other blocks and doubtful spans only while each step links back. It's
   never followed against its order, or on from a free block of another list.
+- If a list passes over a block going one way, the block's link on that side isn't judged, so it
+  isn't wrong.
+- A block's finding is the first thing that the lists hold against it, going forward and then
+  backward. But a lone wrong link in a page of zeros outranks all else, even being passed over.
 - Each free block that a used tag disputes is its own span. If the lists put it in doubt too, it has
   their finding. Tags inside it dispute nothing further.
 - A fenced block from an earlier repair isn't a finding, and nor are two free blocks side by side.

@@ -49,18 +49,20 @@ fn find_by_foot(heap: [u8], start: Size, limit: Size) -> Block? {
   none
 }
 
-// Chooses one block's finding from all that the lists hold against it, in the order it was found.
-pub fn diagnose_links(problems: [Problem]) -> Problem {
-  require not problems.is_empty()
+// Chooses a node's finding from all that the lists hold against it, in the order that it was found.
+pub fn diagnose_links(heap: [u8], node: Size, problems: [Problem]) -> Problem {
+  require node + grain <= heap.size, not problems.is_empty()
+
+  wrong_links = problems.filter(problem => problem is :bad_link(..))
+  [:bad_link(side, found, expected)] = wrong_links else return problems[0]
 
   // A root such as 0x10 is one bit from zero, but a program is far likelier to have written a zero.
-  is_alone = problems.count(problem => problem is :bad_link(..)) == 1
-  match problems[0] {
-    :bad_link(side, found, expected)
-      if is_alone and found != 0 and lone_bit(found ^ u64(expected)) is not none =>
-        :flipped_link(side, found, expected)
-    else => problems[0]
+  if found == 0 {
+    return lost_page(heap, header.link_field(node, side)) else problems[0]
   }
+
+  is_flipped = problems[0] is :bad_link(..) and lone_bit(found ^ u64(expected)) is not none
+  if is_flipped { :flipped_link(side, found, expected) } else { problems[0] }
 }
 
 // Returns the position of the only bit that's set, if there's just one.

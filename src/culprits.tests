@@ -68,7 +68,10 @@ test "bytes that were added to the snapshot are beyond the heap" {
 }
 
 test "a link that's off by one bit isn't put down to a write after free" {
-  expect diagnose_links([:bad_link(:next, 0x1_0140, 0x140)]).culprit() == "a flipped bit"
-  expect diagnose_links([:bad_link(:next, 0, 0x140)]).culprit()
-    == "a write to this block after it was freed"
+  var flipped = heap_of("ff"), zeroed = heap_of("ff")
+  flipped.store_le64(cell(0) + 8, 0x1_0140)
+  zeroed.store_le64(cell(0) + 8, 0)
+  expect problems(flipped).map(problem => problem.culprit()) == ["a flipped bit"]
+  expect problems(zeroed).map(problem => problem.culprit())
+    == ["a write to this block after it was freed"]
 }

@@ -66,7 +66,7 @@ pub fn check(heap: [u8], edit layout: Layout) -> List<Finding> {
 
   spec trusted = layout
   spec accused = suspects
-  found = doubt_all(suspects, edit layout)
+  found = doubt_all(heap, suspects, edit layout)
   proof checked_is_safe(heap, trusted, layout, accused)
   prove if found.is_empty() and layout.is_all_sound() and header.is_whole(heap) {
     layout.is_linked_in(heap)
@@ -169,7 +169,8 @@ fn target_of(heap: [u8], from: Size, side: Side) -> Size? {
 }
 
 // Gives each node's first entry the problem that speaks for them all. They have to be sorted.
-fn diagnose_all(edit suspects: [Suspect]) {
+fn diagnose_all(heap: [u8], edit suspects: [Suspect]) {
+  proved require every suspect in suspects { suspect.at + grain <= heap.size }
   claim never panics
   claim every i in 0..suspects.size { suspects[i].at == old suspects[i].at }
 
@@ -177,14 +178,26 @@ fn diagnose_all(edit suspects: [Suspect]) {
   for i in 0..suspects.size {
     if suspects.get(i + 1)?.at == suspects[i].at { continue }
     problems = suspects[first..i + 1].map(suspect => suspect.problem)
-    suspects[first].problem = culprits.diagnose_links(problems)
+    suspects[first].problem = culprits.diagnose_links(heap, suspects[i].at, problems)
     first = i + 1
   }
 }
 
-// The sort is stable, so a block's problems stay in the order that they were found.
-fn doubt_all(take suspects: List<Suspect>, edit layout: Layout) -> List<Finding> {
-  proved require are_placed(suspects, layout)
+// Leaves one entry for each node, in address order.
+fn merge_suspects(heap: [u8], edit suspects: List<Suspect>) {
+  proved require every suspect in suspects { suspect.at + grain <= heap.size }
+  claim never panics
+  claim every j in 0..suspects.size, i in 0..j { suspects[i].at < suspects[j].at }
+  claim every at: Size { is_suspected(suspects, at) == is_suspected(old suspects, at) }
+
+  // The sort is stable, so a block's problems stay in the order that they were found.
+  suspects.sort_by_int(suspect => suspect.at)
+  diagnose_all(heap, edit suspects)
+  suspects.dedup_by(suspect => suspect.at)
+}
+
+fn doubt_all(heap: [u8], take suspects: List<Suspect>, edit layout: Layout) -> List<Finding> {
+  proved require heap.size == layout.size(), are_placed(suspects, layout)
   claim never panics
   claim layout.only_doubts(old layout)
   claim every finding in result { finding.is_heeded_by(layout) }
@@ -197,11 +210,8 @@ fn doubt_all(take suspects: List<Suspect>, edit layout: Layout) -> List<Finding>
   claim if result.is_empty() { layout == old layout }
 
   spec before = layout
-  spec accused = suspects
-  suspects.sort_by_int(suspect => suspect.at)
-  diagnose_all(edit suspects)
-  suspects.dedup_by(suspect => suspect.at)
-  prove every at: Size { is_suspected(suspects, at) == is_suspected(accused, at) }
+  merge_suspects(heap, edit suspects)
+  prove are_placed(suspects, layout)
   roots = suspects.partition_point(suspect => suspect.at < header_size)
 
   var found = List<Finding>()
