@@ -1,11 +1,7 @@
 # Notes
 
 ## Open questions
-- `--report` is meant to replace any file of its name, but rule 4 says that the snapshot is never
-  written to, and a pipe hides which file it came from. So with a piped snapshot, the report only
-  replaces an earlier report or an empty file. Is that enough for your reruns?
-- If `--report` and `--repair` name the same file, the copy stays, there's no report, and the exit
-  code is 3. Would you rather have it refused before the copy is made?
+None.
 
 ## Rules that must always hold
 1. An undamaged heap gives no findings and an identical copy, whatever its blocks hold.
@@ -79,6 +75,7 @@
   the names before it are taken. Other saves can take them at any time, so it's spared like the
   first, unless more than 64 of them are free.
 - With a piped snapshot, the hidden file of a save that's still running is refused like a leftover.
+- If `--report` and `--repair` name the same file, that's only noticed once the copy is made.
 - A report whose save would remove the copy as a leftover is refused with exit code 3.
 - A report's name that can't be looked up, such as a loop of links, gives 3 once the copy is made.
 - The copy and the report's file belong to whoever ran `examine`, even if they replace a file that

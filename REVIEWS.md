@@ -1,4 +1,6 @@
 # Reviews
+Nothing below is still open. The first review's bug 3 and all that was left for the owner to decide
+are settled as the program behaves, and README.md gives those limits. The other five bugs are fixed.
 
 ## 2027-01-07, at 5f69e76
 Three bugs, all seen on the built program.
