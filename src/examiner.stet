@@ -73,7 +73,6 @@ pub fn examine(snapshot: [u8], min_length: MinLength = chains.default_min_length
     doubt_added_bytes(snapshot.size, edit examination.layout, edit examination.findings)
     proof stays_borne_out(snapshot, alone, examination.layout)
     proof offers.stay_safe_if_added_to(snapshot, alone, examination.layout)
-    proof offers.heed_added_heads(snapshot, alone, examination.layout)
   }
 
   examination

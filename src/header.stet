@@ -66,7 +66,7 @@ pub fn heap_end(snapshot: [u8]) -> Size {
   min(size, snapshot.size)
 }
 
-pub spec fn has_foot_past(snapshot: [u8], size: Size) -> Bool {
+spec fn has_foot_past(snapshot: [u8], size: Size) -> Bool {
   any end in size + tag_size..=snapshot.size { blocks.by_foot(snapshot, end) is not none }
 }
 

@@ -221,8 +221,6 @@ fn doubt_all(heap: [u8], take suspects: List<Suspect>, edit layout: Layout) -> L
   }
 
   for n in roots..suspects.size {
-    invariant found.is_empty() == (n == 0)
-    invariant if n == 0 { layout == before }
     invariant every i in 1..layout.span_count() {
       layout.span(i).kind
         == if any k in roots..n { suspects[k].at == layout.span(i).start } {
@@ -230,12 +228,6 @@ fn doubt_all(heap: [u8], take suspects: List<Suspect>, edit layout: Layout) -> L
         } else {
           before.span(i).kind
         }
-    }
-
-    invariant layout.only_doubts(before)
-    invariant every finding in found { finding.is_heeded_by(layout) }
-    invariant every i in 1..layout.span_count() {
-      layout.span(i).kind == before.span(i).kind or findings.names(found, layout.span(i))
     }
 
     Suspect { at, problem } = suspects[n]

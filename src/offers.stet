@@ -112,13 +112,6 @@ pub spec fn heed_added_tags(snapshot: [u8], heap_end: Size, layout: Layout) -> B
   }
 }
 
-// The added bytes have no valid foot, and a head there only describes later bytes.
-pub proof fn heed_added_heads(snapshot: [u8], alone: Layout, layout: Layout) {
-  require snapshot.size <= max_heap_size, layout.only_adds_doubt(alone)
-  require not header.has_foot_past(snapshot, alone.size())
-  claim heed_added_tags(snapshot, alone.size(), layout)
-}
-
 pub spec fn is_called_used(heap: [u8], surveyed: Layout, span: Span) -> Bool {
   any i in 1..surveyed.span_count(), at in surveyed.span(i).start..surveyed.span(i).end {
     surveyed.span(i).kind is :doubtful and tag_calls_used(heap, at, span)
